@@ -1,0 +1,19 @@
+# Notes
+
+## Open questions
+- **Is this the calendar's real notation?** SPEC.md names its parts but gives no grammar, and no
+  Python module came with it. So legacy/roomcode.py was written here, first, and it defines the
+  notation. If a module is already in use, it has to take that file's place, and the writer's
+  spelling has to follow it.
+- **How wide is the field?** SPEC.md doesn't say, so no width is assumed.
+
+## What must always hold
+1. My code expands to exactly the dates that I gave: no meeting is added, and none is lost.
+2. My code is never longer than the one that the old writer gives for the same dates.
+3. The order in which I list my dates makes no difference to my code.
+4. I'm never given a code until the old reader has expanded it, and the old writer's, to my dates.
+5. A line that isn't a date is never skipped or guessed at: I get an error, and no code.
+
+## Other rules
+- A date that's listed twice counts once.
+- A list with no dates has the empty code.
