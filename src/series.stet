@@ -1,0 +1,117 @@
+// A series is one repeating pattern between two dates, such as every other Monday and Wednesday of
+// a term. legacy/roomcode.py defines how one is written, and what it means.
+import time
+import ./dates { Day, date_of }
+
+// What an interval counts.
+pub table Unit | letter: Str {
+  week         | "W"
+  month        | "M"
+  day          | "D"
+}
+
+// Returns the number of the week, month or day that holds `day`. Such a stretch is a *period*.
+pub fn Unit.period_of(self, day: Day) -> Int {
+  match self {
+    :week => (day - first_monday).floor_div(7)
+    :month => {
+      date = date_of(day)
+      date.year * 12 + date.month - 1
+    }
+    :day => day
+  }
+}
+
+const first_monday = -719_162  // 0001-01-01
+
+pub type Weekday = Int where 0 <= it <= 6  // Monday is 0.
+pub type Ordinal = Int where 1 <= it <= 5
+
+const weekday_letters: [Str; 7] = ["m", "t", "w", "r", "f", "s", "u"]
+
+pub fn weekday_of(day: Day) -> Weekday { (day - first_monday) % 7 }
+
+// A way to pick one day of a period.
+pub type Slot =
+  | whole_day
+  | weekday(Weekday)
+  | day_of_month(time.Day)
+  | last_day
+  | nth_weekday(Ordinal, Weekday)
+  | last_weekday(Weekday)
+
+pub fn Slot.unit(self) -> Unit {
+  match self {
+    :whole_day => :day
+    :weekday(_) => :week
+    :day_of_month(_) | :last_day | :nth_weekday(_, _) | :last_weekday(_) => :month
+  }
+}
+
+pub fn Slot.picks(self, day: Day) -> Bool {
+  match self {
+    :whole_day => true
+    :weekday(weekday) => weekday_of(day) == weekday
+    :day_of_month(number) => date_of(day).day == number
+    :last_day => days_left_in_month(day) == 0
+    :nth_weekday(nth, weekday) => weekday_of(day) == weekday and date_of(day).day.ceil_div(7) == nth
+    :last_weekday(weekday) => weekday_of(day) == weekday and days_left_in_month(day) < 7
+  }
+}
+
+fn days_left_in_month(day: Day) -> Int {
+  date = date_of(day)
+  time.days_in_month(date.year, date.month) - date.day
+}
+
+pub fn Slot.spelling(self) -> Text {
+  match self {
+    :whole_day => ""
+    :weekday(weekday) => weekday_letters[weekday]
+    :day_of_month(number) => "@{number}"
+    :last_day => "@L"
+    :nth_weekday(nth, weekday) => "@{nth}{weekday_letters[weekday]}"
+    :last_weekday(weekday) => "@L{weekday_letters[weekday]}"
+  }
+}
+
+pub type Interval = Int where 1 <= it <= 9_999_999  // The old reader takes seven digits.
+
+pub data Pattern { unit: Unit, interval: Interval, slots: List<Slot> }
+  where not slots.is_empty() and slots.all(slot => slot.unit() == unit)
+
+pub fn Pattern.spelling(self) -> Text {
+  interval = if @interval == 1 { "" } else { "{@interval}" }
+  "{@unit.letter}{interval}{@slots.map(slot => slot.spelling()).join("")}"
+}
+
+pub data Series { first: Day, last: Day, pattern: Pattern } where first <= last
+
+pub fn Series.meets(self, day: Day) -> Bool {
+  unit = @pattern.unit
+  @first <= day <= @last
+    and (unit.period_of(day) - unit.period_of(@first)) % @pattern.interval == 0
+    and @pattern.slots.any(slot => slot.picks(day))
+}
+
+pub fn Series.days(self) -> List<Day> {
+  claim every day: Day { result.has(day) == @meets(day) }
+
+  var days = List<Day>()
+  for day in @first..@last + 1 {
+    if @meets(day) { days.push(day) }
+  }
+
+  days
+}
+
+pub fn Series.spelling(self) -> Text {
+  "{day_spelling(@first)}-{day_spelling(@last)}{@pattern.spelling()}"
+}
+
+pub fn day_spelling(day: Day) -> Text {
+  claim result.size == 8
+
+  date = date_of(day)
+  "{date.year.zero_pad(4)}{date.month.zero_pad(2)}{date.day.zero_pad(2)}"
+}
