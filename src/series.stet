@@ -96,6 +96,7 @@ pub fn Series.meets(self, day: Day) -> Bool {
 
 pub fn Series.days(self) -> List<Day> {
   claim every day: Day { result.has(day) == @meets(day) }
+  claim result.strictly_sorted((a, b) => a < b)
 
   var days = List<Day>()
   for day in @first..@last + 1 {

@@ -1,0 +1,44 @@
+import ./old_module { OldModule }
+import ./samples { Era, Offset, Sketch, dates_in, day_at }
+import ./series { Pattern }
+
+fn mondays(first: Str, last: Str) -> Series {
+  pattern = Pattern { unit: :week, interval: 1, slots: [:weekday(0)] }
+  Series { first: day_at(first), last: day_at(last), pattern }
+}
+
+fn coded(listed: Str, proposals: [Series]) -> Text { Code.of(dates_in(listed), proposals).text }
+
+expect coded("", []) == ""
+expect coded("20270111,20270104", []) == "20270104,20270111"
+
+test "a series is given its exceptions, and the other dates are listed" {
+  expect coded("20270101,20270104,20270111,20270125,20270201", [
+    mondays("2027-01-04", "2027-02-01"),
+  ]) == "20270104-20270201Wm!20270118,20270101"
+}
+
+test "a series that's longer than the dates it would replace is left out" {
+  january = mondays("2027-01-04", "2027-01-25")
+  expect coded("20270104,20270111,20270125", [january]) == "20270104,20270111,20270125"
+  expect coded("20270104-20270125Wm", [january, january]) == "20270104-20270125Wm"
+  expect coded("", [january]) == ""
+}
+
+test "whatever is proposed, the code is exact and no longer than the old writer's" (
+  era: Era,
+  sketches: List<Sketch>,
+  added: List<Offset>,
+  dropped: List<Offset>,
+) {
+  proposals = sketches.map(sketch => sketch.series(era))
+  var days = proposals.flat_map(series => series.days()) + added.map(offset => era.day(offset))
+  for offset in dropped {
+    if not days.is_empty() { _ = days.swap_remove(offset % days.size) }
+  }
+
+  dates = Dates.of(days)
+  text = Code.of(dates, proposals).text
+  expect OldModule.expand(text) == dates.list()
+  expect text.size <= OldModule.write(dates.list()).size
+}
