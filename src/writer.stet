@@ -1,0 +1,19 @@
+// The new writer, which uses no ports.
+import ./code { Code, listed_size }
+import ./dates { Dates, Day }
+
+pub fn write(listed: [Day]) -> Code {
+  // No meeting is added, and none is lost.
+  claim every day: Day { result.stands_for(day) == listed.has(day) }
+  claim result.text.size <= listed_size(Dates.of(listed).days.size)
+
+  Code.of(Dates.of(listed), [])
+}
+
+// Neither the order of the dates nor their repeats make any difference to the code.
+pub proof fn order_is_ignored(a: [Day], b: [Day]) {
+  require every day: Day { a.has(day) == b.has(day) }
+  claim write(a).text == write(b).text
+
+  same_members_sorted(Dates.of(a).days, Dates.of(b).days, (x, y) => x < y)
+}
