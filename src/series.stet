@@ -22,7 +22,7 @@ pub fn Unit.period_of(self, day: Day) -> Int {
   }
 }
 
-const first_monday = -719_162  // 0001-01-01
+pub const first_monday = -719_162  // 0001-01-01
 
 pub type Weekday = Int where 0 <= it <= 6  // Monday is 0.
 pub type Ordinal = Int where 1 <= it <= 5
