@@ -4,32 +4,61 @@ import ./dates { Dates, Day }
 import ./periods { days_of }
 import ./series { Pattern, Series }
 
-// What it saves, in characters, for a series to meet on a day.
-pub table Mark | worth: Int {
-  open         | date_cost   // a date that would otherwise be listed
-  stated       | 0           // a date that another series has
-  absent       | -date_cost  // not a date, so it needs an exception
-}
+// What the search counts a date as worth, in characters. The most is what it takes to list one.
+pub type Reward = Int where 1 <= it <= date_cost
 
-// `marks` has one for each day from the first date through the last.
-pub type Chart { start: Int, marks: List<Mark> }
+// For each day from the first date through the last, `counts` has how many series state it, or none
+// if it isn't one of the dates. A date that no series states is *open*.
+pub type Chart {
+  start: Int,
+  counts: List<u32?>,
+  pub readonly cost: Int,  // the length of the code as it stands, and one more comma
+  pub reward: Reward = date_cost,
+}
 
 pub fn Chart.of(dates: Dates) -> Chart {
-  start = dates.days.first() else return Chart { start: 0, marks: [] }
-  var marks = List<Mark>()
+  start = dates.days.first() else return Chart { start: 0, counts: [], cost: 0 }
+  var counts = List<u32?>()
   for day in dates.days {
-    marks.grow_to(day - start, :absent)
-    marks.push(:open)
+    counts.grow_to(day - start, none)
+    counts.push(0)
   }
 
-  Chart { start, marks }
+  Chart { start, counts, cost: date_cost * dates.days.size }
 }
 
-pub fn Chart.mark(self, day: Day) -> Mark { @marks.get(day - @start) else :absent }
+fn Chart.count(self, day: Day) -> u32? { try @counts.get(day - @start) }
+
+pub fn Chart.is_open(self, day: Day) -> Bool { @count(day) == 0 }
+
+// What it gains a series to meet on a day. One that isn't a date needs an exception.
+pub fn Chart.worth(self, day: Day) -> Int {
+  count = @count(day) else return -date_cost
+  if count == 0 { @reward } else { 0 }
+}
 
 pub fn Chart.state(edit self, series: Series) {
+  @cost += series_cost(series.pattern)
   for day in days_of(series) {
-    if @mark(day) is :open { @marks[day - @start] = :stated }
+    if edit @counts[day - @start] is some(count) {
+      if count == 0 { @cost -= date_cost }
+      count += 1
+    } else {
+      @cost += date_cost
+    }
+  }
+}
+
+// Undoes `state`.
+pub fn Chart.withdraw(edit self, series: Series) {
+  @cost -= series_cost(series.pattern)
+  for day in days_of(series) {
+    if edit @counts[day - @start] is some(count) {
+      count -= 1
+      if count == 0 { @cost += date_cost }
+    } else {
+      @cost -= date_cost
+    }
   }
 }
 
@@ -47,9 +76,9 @@ pub fn Chart.best_stretches(self, pattern: Pattern, days: [Day]) -> List<Candida
   var found = List<Candidate>(), at = 0
   while at < days.size {
     first = days[at]
-    var run = Run {}, last = first
+    var run = Run(), last = first
     while at < days.size {
-      if run.add(@mark(days[at])) { last = days[at] }
+      if run.add(@worth(days[at])) { last = days[at] }
       at += 1
       if run.is_over(cost) { break }
     }
@@ -63,11 +92,13 @@ pub fn Chart.best_stretches(self, pattern: Pattern, days: [Day]) -> List<Candida
 }
 
 // The worth of some meetings in a row, and the most that it has been.
-pub type Run { total: Int = 0, pub readonly best: Int = 0 }
+pub type Run { total: Int, pub readonly best: Int }
+
+pub fn Run.new() -> Run { Run { total: 0, best: 0 } }
 
 // Returns true if this is the best place so far to end the run.
-pub fn Run.add(edit self, mark: Mark) -> Bool {
-  @total += mark.worth
+pub fn Run.add(edit self, worth: Int) -> Bool {
+  @total += worth
   if @total <= @best { return false }
   @best = @total
   true

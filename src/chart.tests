@@ -33,6 +33,15 @@ test "a date that's already stated saves nothing, and needs no exception" {
   expect found.map(each => (each.series.spelling(), each.saving)) == [("20270101-20270108D", 8)]
 }
 
+test "the cost is the code's length, and withdrawing a series restores it" {
+  var chart = Chart.of(pictured("xxxx.xxx.x"))
+  series = Series { first: day_at("2027-01-01"), last: day_at("2027-01-08"), pattern: daily() }
+  chart.state(series)
+  expect chart.cost == "20270101-20270108D!20270105,20270110,".size
+  chart.withdraw(series)
+  expect chart == Chart.of(pictured("xxxx.xxx.x"))
+}
+
 // Tries every way to cover the picture. A date or an exception takes 9 characters with its
 // separator, and a daily series takes 19.
 fn least_cost(picture: Str) -> Int {

@@ -19,6 +19,10 @@ pub fn Dates.of(listed: [Day]) -> Dates {
   Dates { days }
 }
 
+pub fn Dates.between(self, first: Int, last: Int) -> [Day] {
+  @days[@days.partition_point(day => day < first)..@days.partition_point(day => day <= last)]
+}
+
 pub fn Dates.list(self) -> List<Date> { @days.map(day => date_of(day)) }
 
 // Spreadsheets put this at the start of the files that they export.

@@ -45,6 +45,10 @@ fn Period.offset_of_first(self, weekday: Weekday) -> Int {
 // Every `interval`th period from `first` through `last`, by their numbers.
 pub data Window { unit: Unit, interval: Interval, first: Int, last: Int }
 
+pub fn Window.widened(self) -> Window {
+  Window { ..self, first: @first - @interval, last: @last + @interval }
+}
+
 pub fn Window.periods(self) -> List<Period> {
   var periods = List<Period>()
   for number in @first..=@last by @interval {

@@ -75,6 +75,19 @@ pub fn Slot.spelling(self) -> Text {
   }
 }
 
+// The length of the slot's spelling, which the search asks for too often to spell it each time.
+pub fn Slot.size(self) -> Int {
+  claim result == @spelling().size
+
+  match self {
+    :whole_day => 0
+    :weekday(_) => 1
+    :day_of_month(number) => if number < 10 { 2 } else { 3 }
+    :last_day => 2
+    :nth_weekday(_, _) | :last_weekday(_) => 3
+  }
+}
+
 pub type Interval = Int where 1 <= it <= 9_999_999  // The old reader takes seven digits.
 
 pub data Pattern { unit: Unit, interval: Interval, slots: List<Slot> }

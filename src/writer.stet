@@ -1,13 +1,15 @@
 // The new writer, which uses no ports.
 import ./code { Code, listed_size }
 import ./dates { Dates, Day }
+import ./search
 
 pub fn write(listed: [Day]) -> Code {
   // No meeting is added, and none is lost.
   claim every day: Day { result.stands_for(day) == listed.has(day) }
   claim result.text.size <= listed_size(Dates.of(listed).days.size)
 
-  Code.of(Dates.of(listed), [])
+  dates = Dates.of(listed)
+  Code.of(dates, search.propose(dates))
 }
 
 // Neither the order of the dates nor their repeats make any difference to the code.

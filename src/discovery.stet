@@ -1,0 +1,173 @@
+// Finds the series that might be worth stating. It looks for windows in which one slot repeats, and
+// then asks which slots would pay for themselves in each window.
+import time
+import ./chart { Candidate, Chart, Run }
+import ./code { date_cost }
+import ./dates { Day }
+import ./periods { Period, Window }
+import ./series { Interval, Ordinal, Pattern, Slot, Unit, Weekday }
+
+// How many later dates each date is paired with, to guess at intervals. A pattern that has more
+// dates than this between its own shows up in a later round, if those belong to patterns too.
+const lookahead = 6
+
+// Returns series for some of the chart's open dates, which have to be in order. The series may
+// overlap.
+pub fn candidates(chart: Chart, open_days: [Day], units: [Unit]) -> List<Candidate> {
+  var found = List<Candidate>()
+  for unit in units {
+    slots = slots_of(unit)
+    for window in promising_windows(chart, open_days, unit) {
+      found.append(candidates_in(chart, window, slots))
+    }
+  }
+
+  found
+}
+
+// In the order that a code lists them.
+fn slots_of(unit: Unit) -> List<Slot> {
+  weekdays = List.filled_by(7, at => Weekday(at))
+  match unit {
+    :day => [:whole_day]
+    :week => weekdays.map(weekday => Slot.weekday(weekday))
+    :month => {
+      var slots = List.filled_by(31, at => Slot.day_of_month(time.Day(at + 1)))
+      slots.push(:last_day)
+      for nth in 1..=5 {
+        slots.append(weekdays.map(day => Slot.nth_weekday(Ordinal(nth), day)))
+      }
+
+      slots + weekdays.map(weekday => Slot.last_weekday(weekday))
+    }
+  }
+}
+
+fn promising_windows(chart: Chart, open_days: [Day], unit: Unit) -> Set<Window> {
+  var windows = Set<Window>(), busy = List<(Int, Period)>()
+  for days in open_days.chunks_by(day => unit.period_of(day)) {
+    number = unit.period_of(days[0])
+    busy.push((number, Period.numbered(unit, number) else panic("a date's period exists")))
+
+    // Three dates can pay for a series even if nothing repeats.
+    if days.size >= 3 {
+      windows.add(Window { unit, interval: 1, first: number, last: number })
+    }
+  }
+
+  for slot in slots_of(unit) {
+    hits = busy.filter_map(((number, period)) => {
+      if period.day_at(slot) is some(day) and chart.is_open(day) { number } else { none }
+    })
+
+    windows.extend(repeats(chart, slot, hits))
+  }
+
+  windows
+}
+
+// Returns windows in which a slot repeats. `hits` are the periods in which it has an open date.
+fn repeats(chart: Chart, slot: Slot, hits: [Int]) -> List<Window> {
+  unit = slot.unit()
+
+  // How far each interval has been followed in each phase, so that no stretch is followed twice.
+  var followed = Map<(Int, Int), Int>(), windows = List<Window>()
+  for at, first in hits {
+    for interval in likely_intervals(unit, first, hits[at + 1..].first_items(lookahead)) {
+      cycle = (Int(interval), first.floor_mod(interval))
+      if followed.get(cycle) is some(reached) and reached >= first { continue }
+      (last, reached) =
+        follow(chart, slot, Window { unit, interval, first, last: hits[hits.size - 1] })
+      if last == first { continue }
+      followed[cycle] = reached
+      windows.push(Window { unit, interval, first, last })
+    }
+  }
+
+  windows
+}
+
+fn likely_intervals(unit: Unit, first: Int, later: [Int]) -> List<Interval> {
+  var intervals = later.map(number => Interval(number - first))
+
+  // Many months have no fifth Friday, so the gap between two can be a multiple of the interval.
+  if unit is :month and later.first() is some(next) {
+    for months in 1..=12 {
+      if (next - first) % months == 0 { intervals.push_unique(Interval(months)) }
+    }
+  }
+
+  intervals
+}
+
+// Follows a slot through a window until it stops paying. Returns the best period to end with, and
+// the last one that was looked at.
+fn follow(chart: Chart, slot: Slot, window: Window) -> (Int, Int) {
+  var run = Run(), last = window.first
+  for number in window.first..=window.last by window.interval {
+    day = Period.numbered(window.unit, number)?.day_at(slot) else continue
+    if run.add(chart.worth(day)) { last = number }
+    if run.is_over(2 * date_cost + 1) { return (last, number) }
+  }
+
+  (last, window.last)
+}
+
+fn candidates_in(chart: Chart, window: Window, slots: [Slot]) -> List<Candidate> {
+  chosen = paying_slots(chart, window, slots)
+  if chosen.is_empty() { return [] }
+
+  // The other slots may begin a period before the one that was followed, or end a period after it.
+  pattern = Pattern { unit: window.unit, interval: window.interval, slots: chosen }
+  chart.best_stretches(pattern, window.widened().days(chosen))
+}
+
+// Returns the slots that save more than they cost in a window.
+fn paying_slots(chart: Chart, window: Window, slots: [Slot]) -> List<Slot> {
+  periods = window.periods()
+  var paying = slots.filter(slot => {
+    periods.sum(period => period.day_at(slot).map(day => chart.worth(day)) else 0) > slot.size()
+  })
+
+  if window.unit is :month and paying.size > 1 { drop_overlapping(chart, periods, edit paying) }
+  paying
+}
+
+// Two of a month's slots can pick the same day, as the 4th Friday and the last often do. This drops
+// each slot that isn't paid for by the days that it alone picks. It begins with those that need the
+// most exceptions, and among equals, with those that are worth the least.
+fn drop_overlapping(chart: Chart, months: [Period], edit slots: List<Slot>) {
+  // For each day of each month, how many of the slots pick it.
+  var picks = List.filled(months.size, [u8(0); 31]), order = List<(Int, Int, Int)>()
+  for at, slot in slots {
+    var exceptions = 0, gain = -slot.size()
+    for row, month in months {
+      day = month.day_at(slot) else continue
+      picks[row][day - month.start] += 1
+      exceptions += Int(chart.worth(day) < 0)
+      gain += chart.worth(day)
+    }
+
+    order.push((-exceptions, gain, at))
+  }
+
+  var kept = List<Int>()
+  for (_, _, at) in order.sorted() {
+    var gain = -slots[at].size()
+    for row, month in months {
+      day = month.day_at(slots[at]) else continue
+      if picks[row][day - month.start] == 1 { gain += chart.worth(day) }
+    }
+
+    if gain > 0 {
+      kept.push(at)
+      continue
+    }
+
+    for row, month in months {
+      if month.day_at(slots[at]) is some(day) { picks[row][day - month.start] -= 1 }
+    }
+  }
+
+  slots = kept.sorted().map(at => slots[at])
+}

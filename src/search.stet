@@ -1,0 +1,145 @@
+// Chooses the series for a code. Nothing here is trusted: `Code.of` makes an exact code of whatever
+// is chosen, so a mistake can only make the code longer than it might have been.
+import ./chart { Candidate, Chart, Reward }
+import ./code { date_cost }
+import ./dates { Dates, Day }
+import ./discovery
+import ./periods { days_of }
+import ./series { Series, Unit }
+
+// One stage of a search: what it counts a date as worth, and the patterns that it may use.
+table Stage    | reward: Reward | units: [Unit] {
+  // Listing a date takes nine characters, but another series can often state it for far less. At a
+  // low reward only long, clean series pay. That keeps one sprawling series, full of exceptions,
+  // from being chosen over the two that it overlaps.
+  clean        | 3              | [:week, :month, :day]
+
+  // Five monthly slots can spell a weekday, so one monthly series can swallow a weekly one.
+  clean_weekly | 3              | [:week, :day]
+
+  // Every search ends with this stage, which takes whatever makes the code shorter.
+  all_that_pay | date_cost      | [:week, :month, :day]
+}
+
+// No one way to search is best for all dates, so a series is reconsidered in each of these.
+const strategies: List<List<Stage>> = [
+  [:all_that_pay],
+  [:clean, :all_that_pay],
+  [:clean_weekly, :all_that_pay],
+]
+
+pub fn propose(dates: Dates) -> List<Series> {
+  var chart = Chart.of(dates)
+  var chosen = cover(edit chart, dates.days, [:clean, :all_that_pay])
+  for _ in 0..max_passes {
+    cost = chart.cost
+    chosen = improve(edit chart, dates, chosen)
+    if chart.cost == cost { break }
+  }
+
+  chosen.sorted_by(series => series.first)
+}
+
+// Each pass takes about as long as the one before it, and gains much less.
+const max_passes = 3
+
+// How many of the series that begin after it each one is reconsidered with.
+const neighbors = 3
+
+// Reconsiders each series, now that the others are known. That joins the pieces of one pattern, and
+// trims or drops a series that later ones overlap. It ends, since each change shortens the code.
+fn improve(edit chart: Chart, dates: Dates, chosen: [Series]) -> List<Series> {
+  var waiting = latest_first(chosen), settled = List<Series>()
+  while waiting.pop() is some(series) {
+    if reconsider(edit chart, dates, series, edit waiting) is some(better) {
+      waiting.append(latest_first(better))
+    } else {
+      settled.push(series)
+    }
+  }
+
+  settled
+}
+
+fn latest_first(list: [Series]) -> List<Series> { list.sorted_by(series => -series.first) }
+
+// Returns what should replace a series, if anything. That may replace one of the last few in
+// `waiting` too, which is then removed.
+fn reconsider(
+  edit chart: Chart,
+  dates: Dates,
+  series: Series,
+  edit waiting: List<Series>,
+) -> List<Series>? {
+  if cover_afresh(edit chart, dates, [series]) is some(better) { return better }
+  for at in reverse max(waiting.size - neighbors, 0)..waiting.size {
+    if cover_afresh(edit chart, dates, [copy series, waiting[at]]) is some(better) {
+      _ = waiting.remove(at)
+      return better
+    }
+  }
+
+  none
+}
+
+// Withdraws a group of series, and searches their dates again. Returns the new series if they make
+// the code shorter, and otherwise puts the group back.
+fn cover_afresh(edit chart: Chart, dates: Dates, group: [Series]) -> List<Series>? {
+  first = group.map(series => series.first).min() else return none
+  last = group.map(series => series.last).max() else return none
+  margin = (last - first) / 2  // This lets a series grow to take in the dates beside it.
+  days = dates.between(first - margin, last + margin)
+
+  cost = chart.cost
+  for series in group { chart.withdraw(series) }
+  for stages in strategies {
+    fresh = cover(edit chart, days, stages)
+    if chart.cost < cost { return fresh }
+    for series in fresh { chart.withdraw(series) }
+  }
+
+  for series in group { chart.state(series) }
+  none
+}
+
+// States series for the open dates among `days`, in each stage in turn, until no more would pay.
+fn cover(edit chart: Chart, days: [Day], stages: [Stage]) -> List<Series> {
+  var chosen = List<Series>()
+  for stage in stages {
+    chart.reward = stage.reward
+    loop {
+      more = choose_round(edit chart, days, stage.units)
+      if more.is_empty() { break }
+      chosen.append(more)
+    }
+  }
+
+  chosen
+}
+
+// States the best candidates, one after another. It stops at those that are less than half as good
+// as the first, since the dates that are left by then may show better ones.
+fn choose_round(edit chart: Chart, days: [Day], units: [Unit]) -> List<Series> {
+  open_days = days.filter(day => chart.is_open(day))
+  var queue = Heap.of(discovery.candidates(chart, open_days, units), is_better)
+  var chosen = List<Series>()
+  least = (queue.peek()?.saving else 0) / 2
+  while queue.pop(is_better) is some(best) and best.saving >= least {
+    // An earlier choice may have taken some of its dates.
+    now = chart.best_stretches(best.series.pattern, days_of(best.series))
+    if now == [best] {
+      chart.state(best.series)
+      chosen.push(best.series)
+    } else {
+      for candidate in now { queue.push(candidate, is_better) }
+    }
+  }
+
+  chosen
+}
+
+// A tie goes to the unit that's listed first, so that every other Monday is W2m and not D14.
+fn is_better(a: Candidate, b: Candidate) -> Bool {
+  (-a.saving, Int(a.series.pattern.unit), a.series.first)
+    < (-b.saving, Int(b.series.pattern.unit), b.series.first)
+}

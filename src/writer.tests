@@ -1,0 +1,80 @@
+import random
+import ./old_module { OldModule }
+import ./periods { Window }
+import ./samples { Era, Offset, Sketch, dates_in }
+import ./series { Slot }
+
+fn rewritten(code: Str) -> Text { write(dates_in(code).days).text }
+
+test "a schedule's dates give back the code that a person would write" {
+  code = each(
+    "",
+    "20270104,20270111",
+    "20270104-20270621W2m",
+    "20270104-20270630Wmw!20270118!20270531",
+    "20270104-20270331Wmw,20270504-20270729Wtr",
+    "20270112-20271214M@2t!20270810,20270819",
+    "20270101-20271231M@L@1f",
+    "00010101-00010326Wm,99991001-99991231Wf",
+  )
+  expect rewritten(code) == code
+}
+
+test "overlapping schedules are told apart" {
+  code = each(
+    "20270316-20271123Wt!20270622,20270421-20280407Wwf!20270526",
+    "20270104-20271231Wmtf,20270106-20271215M@1w@3w",
+    "20270104-20271231Wmtwrf,20270109-20271211M@2s",
+    "20270105-20271229Wtw,20270107-20271223D10",
+  )
+  expect rewritten(code) == code
+}
+
+test "a short break is stated as exceptions, and a long one splits the series" {
+  expect rewritten("20270104-20270222Wm,20270315-20270531Wm")
+    == "20270104-20270531Wm!20270301!20270308"
+  expect rewritten("20270104-20270531Wm!20270301!20270308!20270315")
+    == "20270104-20270222Wm,20270322-20270531Wm"
+}
+
+test "any schedule's code is exact, no longer than the old one, and the same in any order" (
+  era: Era,
+  sketches: [Sketch; 3],
+  added: List<Offset>,
+  dropped: List<Offset>,
+  seed: u64,
+) {
+  var days =
+    sketches.flat_map(sketch => sketch.series(era).days()) + added.map(offset => era.day(offset))
+  for offset in dropped {
+    if not days.is_empty() { _ = days.swap_remove(offset % days.size) }
+  }
+
+  text = write(days).text
+  dates = Dates.of(days).list()
+  expect OldModule.expand(text) == dates
+  expect text.size <= OldModule.write(dates).size
+
+  var rng = random.new(seed)
+  rng.shuffle(edit days)
+  expect write(days).text == text
+}
+
+// In these months the 28th is always a last Monday, Tuesday or Friday.
+expect rewritten("19690101-19690501M@1m@Lm@Lt@Lf") == "19690106-19690429M@1m@Lm@Lt@Lf"
+
+// Here the 26th to the 31st are nearly always among the last weekdays, but need exceptions.
+expect rewritten("20990601-21000301M@1@4m@5f@Lm@Lt@Lw@Lr@Ls").size <= 41
+
+// With only a few periods, the slots that it has may not repeat at all. Of several monthly slots,
+// each day can be picked in up to four ways, and the search doesn't try every combination.
+test "a simple series of five periods or more never gets a longer code than its own" (
+  era: Era,
+  sketch: Sketch,
+) {
+  more = if sketch.slot.unit() is :month { List<Slot>() } else { sketch.more }
+  series = Sketch { ..sketch, more }.series(era)
+  if Window.of(series).periods().size >= 5 {
+    expect write(series.days()).text.size <= series.spelling().size
+  }
+}
