@@ -28,17 +28,10 @@ const strategies: List<List<Stage>> = [
   [:clean_weekly, :all_that_pay],
 ]
 
-pub fn propose(dates: Dates) -> List<Series> {
-  var chart = Chart.of(dates)
-  var chosen = cover(edit chart, dates.days, [:clean, :all_that_pay])
-  for _ in 0..max_passes {
-    cost = chart.cost
-    chosen = improve(edit chart, dates, chosen)
-    if chart.cost == cost { break }
-  }
-
-  chosen.sorted_by(series => series.first)
-}
+// How many dates may be searched again, in all, to shorten a code. That's a few seconds' work, and
+// more than years of meetings need. It's counted in dates and not in time, so that the same dates
+// always get the same code.
+const default_effort = 100_000
 
 // Each pass takes about as long as the one before it, and gains much less.
 const max_passes = 3
@@ -46,12 +39,28 @@ const max_passes = 3
 // How many of the series that begin after it each one is reconsidered with.
 const neighbors = 3
 
-// Reconsiders each series, now that the others are known. That joins the pieces of one pattern, and
-// trims or drops a series that later ones overlap. It ends, since each change shortens the code.
-fn improve(edit chart: Chart, dates: Dates, chosen: [Series]) -> List<Series> {
+pub fn propose(dates: Dates, effort: Int = default_effort) -> List<Series> {
+  var chart = Chart.of(dates)
+  var chosen = cover(edit chart, dates.days, [:clean, :all_that_pay])
+  var review = Review { dates, chart, effort_left: effort }
+  for _ in 0..max_passes {
+    cost = review.chart.cost
+    chosen = review.improve(chosen)
+    if review.chart.cost == cost { break }
+  }
+
+  chosen.sorted_by(series => series.first)
+}
+
+// A second look at the chosen series, now that all of them are known. That joins the pieces of one
+// pattern, and trims or drops a series that later ones overlap.
+type Review { dates: read Dates, chart: Chart, effort_left: Int }
+
+// Makes one pass over the series. It ends, since each change shortens the code.
+fn Review.improve(edit self, chosen: [Series]) -> List<Series> {
   var waiting = latest_first(chosen), settled = List<Series>()
   while waiting.pop() is some(series) {
-    if reconsider(edit chart, dates, series, edit waiting) is some(better) {
+    if @reconsider(series, edit waiting) is some(better) {
       waiting.append(latest_first(better))
     } else {
       settled.push(series)
@@ -65,15 +74,10 @@ fn latest_first(list: [Series]) -> List<Series> { list.sorted_by(series => -seri
 
 // Returns what should replace a series, if anything. That may replace one of the last few in
 // `waiting` too, which is then removed.
-fn reconsider(
-  edit chart: Chart,
-  dates: Dates,
-  series: Series,
-  edit waiting: List<Series>,
-) -> List<Series>? {
-  if cover_afresh(edit chart, dates, [series]) is some(better) { return better }
+fn Review.reconsider(edit self, series: Series, edit waiting: List<Series>) -> List<Series>? {
+  if @cover_afresh([series]) is some(better) { return better }
   for at in reverse max(waiting.size - neighbors, 0)..waiting.size {
-    if cover_afresh(edit chart, dates, [copy series, waiting[at]]) is some(better) {
+    if @cover_afresh([copy series, waiting[at]]) is some(better) {
       _ = waiting.remove(at)
       return better
     }
@@ -84,21 +88,23 @@ fn reconsider(
 
 // Withdraws a group of series, and searches their dates again. Returns the new series if they make
 // the code shorter, and otherwise puts the group back.
-fn cover_afresh(edit chart: Chart, dates: Dates, group: [Series]) -> List<Series>? {
+fn Review.cover_afresh(edit self, group: [Series]) -> List<Series>? {
   first = group.map(series => series.first).min() else return none
   last = group.map(series => series.last).max() else return none
   margin = (last - first) / 2  // This lets a series grow to take in the dates beside it.
-  days = dates.between(first - margin, last + margin)
+  days = @dates.between(first - margin, last + margin)
+  if days.size > @effort_left { return none }
+  @effort_left -= days.size
 
-  cost = chart.cost
-  for series in group { chart.withdraw(series) }
+  cost = @chart.cost
+  for series in group { @chart.withdraw(series) }
   for stages in strategies {
-    fresh = cover(edit chart, days, stages)
-    if chart.cost < cost { return fresh }
-    for series in fresh { chart.withdraw(series) }
+    fresh = cover(edit @chart, days, stages)
+    if @chart.cost < cost { return fresh }
+    for series in fresh { @chart.withdraw(series) }
   }
 
-  for series in group { chart.state(series) }
+  for series in group { @chart.state(series) }
   none
 }
 
