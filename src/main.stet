@@ -1,14 +1,18 @@
 // roomcode: writes the room calendar's code for a list of dates.
 import cli
 import io
+import system
 import ./comparison { Comparison, Mismatch }
 import ./dates { Dates, NotADate, parse_list }
+import ./old_module { BadCode, OldModule }
 import ./writer
 
 // Writes the room calendar's code for a repeating meeting. Each command reads FILE, or standard
 // input if there's none.
 type Command =
-  | write(Source)  // print the code for a list of dates, one YYYY-MM-DD on each line
+  | write(Source)    // print the code for a list of dates, one YYYY-MM-DD on each line
+  | compare(Source)  // print both writers' codes for a list of dates, with their lengths
+  | expand(Source)   // print the dates that the old reader finds in a code
 
 data Source { file: cli.File? }
 
@@ -29,6 +33,14 @@ fn compare_writers(source: Source) -> Comparison {
 fn run(command: Command) -> Text {
   match command {
     :write(source) => "{compare_writers(source).new_code}\n"
+    :compare(source) => {
+      both = compare_writers(source)
+      "old {both.old_code.size} {both.old_code}\nnew {both.new_code.size} {both.new_code}\n"
+    }
+    :expand(source) => {
+      code = source.read().trim().utf8_lossy()
+      OldModule.expand(code).map(date => "{date}\n").join("")
+    }
   }
 }
 
@@ -40,6 +52,7 @@ fn main() -> u8 {
         1,
         "roomcode: line {bad.line_number}: expected a date from 0001-01-01 to 9999-12-31",
       )
+      BadCode(bad) => io.report(1, "roomcode: {system.unquoted_line(bad.reason)}")
       io.Error(error) => io.report(2, "roomcode: {error}")
       Mismatch(mismatch) => io.report(3, "roomcode: {mismatch.message}")
     }

@@ -19,6 +19,27 @@ test "write prints the code" {
   expect Stdout.out == "20270104,20270301\n"
 }
 
+const mondays = "2027-01-25\n2027-01-04\n2027-01-18\n2027-01-11\n"
+
+test "write finds a pattern" {
+  expect run_on("write", mondays) == 0 and Stdout.out == "20270104-20270125Wm\n"
+}
+
+test "compare prints both codes" {
+  expect run_on("compare", mondays) == 0
+  expect Stdout.out == "old 35 20270104,20270111,20270118,20270125\nnew 19 20270104-20270125Wm\n"
+}
+
+test "expand prints a code's dates" {
+  expect run_on("expand", "20270104-20270125Wm!20270111\n") == 0
+  expect Stdout.out == "2027-01-04\n2027-01-18\n2027-01-25\n"
+}
+
+test "expand refuses what isn't a code" {
+  expect run_on("expand", "20270104,soon\n") == 1 and Stdout.out == ""
+  expect Log.lines == ["roomcode: 'soon' is neither a date nor a series"]
+}
+
 test "no dates have the empty code" { expect run_on("write", "\n") == 0 and Stdout.out == "\n" }
 
 test "a line that isn't a date gives an error, and no code" {
@@ -33,5 +54,5 @@ test "a missing file is reported" {
 
 test "no code is printed if the old reader disagrees" {
   OldModule.expand.answer_next([])
-  expect run_on("write", "2027-01-04\n") == 3 and Stdout.out == ""
+  expect run_on(each("write", "compare"), "2027-01-04\n") == 3 and Stdout.out == ""
 }
