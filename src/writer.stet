@@ -15,7 +15,7 @@ pub fn write(listed: [Day]) -> Code {
 // Neither the order of the dates nor their repeats make any difference to the code.
 pub proof fn order_is_ignored(a: [Day], b: [Day]) {
   require every day: Day { a.has(day) == b.has(day) }
-  claim write(a).text == write(b).text
+  claim if write(a) returns first and write(b) returns second { first.text == second.text }
 
   same_members_sorted(Dates.of(a).days, Dates.of(b).days, (x, y) => x < y)
 }
