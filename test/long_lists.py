@@ -1,0 +1,36 @@
+#!/usr/bin/env python3
+"""Runs the built program, $PROGRAM, on fifty years of dates of several shapes."""
+
+import datetime
+import os
+import random
+import subprocess
+
+rng = random.Random(1)
+START = datetime.date(2000, 1, 1)
+DAYS = [START + datetime.timedelta(days) for days in range(18_263)]
+
+# Each shape says which days have a meeting, and the most that its code may be of the old length.
+SHAPES = {
+    "every day": (lambda day: True, 0.0002),
+    "working days, with holidays": (lambda day: day.weekday() < 5 and rng.random() > 0.04, 0.05),
+    "school terms": (lambda day: day.weekday() in (1, 3) and day.month not in (7, 8), 0.03),
+    "no pattern": (lambda day: rng.random() < 0.1, 1),
+}
+
+
+def run(command, text):
+    return subprocess.run(
+        [os.environ["PROGRAM"], command], input=text, stdout=subprocess.PIPE, text=True, check=True
+    ).stdout
+
+
+for name, (meets, share) in SHAPES.items():
+    lines = [f"{day}\n" for day in DAYS if meets(day)]
+    code = run("write", "".join(lines)).rstrip("\n")
+    assert run("expand", code) == "".join(lines), name
+    old_length = 9 * len(lines) - 1
+    assert len(code) <= share * old_length, (name, len(code), old_length)
+
+    rng.shuffle(lines)
+    assert run("compare", "".join(lines)).endswith(f"\nnew {len(code)} {code}\n"), name
