@@ -5,7 +5,8 @@
   Python module came with it. So legacy/roomcode.py was written here, first, and it defines the
   notation. If a module is already in use, it has to take that file's place, and the writer's
   spelling has to follow it.
-- **How wide is the field?** SPEC.md doesn't say, so no width is assumed.
+- **How wide is the field?** SPEC.md doesn't say, so no width is assumed, and a code is
+  printed however long it is. Dates with no pattern can still overflow the field.
 
 ## What must always hold
 1. My code expands to exactly the dates that I gave: no meeting is added, and none is lost.
@@ -17,3 +18,8 @@
 ## Other rules
 - A date that's listed twice counts once.
 - A list with no dates has the empty code.
+- Blank lines, spaces around a date and a byte-order mark are ignored.
+- A code has its series first, by their first dates, and then its single dates, in order.
+- A series that's written begins and ends on a meeting. It's only used if it makes the code shorter,
+  so two dates are always listed.
+- A pattern needn't be one that anybody meant. Any series that shortens the code may be used.
