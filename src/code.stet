@@ -1,6 +1,7 @@
 // Builds a code from any series that are proposed. The code is exact, and no longer than a plain
 // list, however bad the proposals are.
 import ./dates { Dates, Day }
+import ./notation
 import ./series { Series, day_spelling }
 
 // A date takes eight digits and a separator, whether it's listed or is an exception.
@@ -16,6 +17,9 @@ pub spec fn Term.stands_for(self, day: Day) -> Bool {
 }
 
 fn Term.spelling(self) -> Text {
+  claim notation.reads_as_term(result, self)
+  claim result.size > 0 and not result.has(',')
+
   match self {
     :single(day) => day_spelling(day)
     :repeating(series, exceptions) => {
@@ -27,7 +31,8 @@ fn Term.spelling(self) -> Text {
 }
 
 pub type Code { pub readonly terms: List<Term> = [], pub readonly text: Text = "" }
-  claim if @terms.is_empty() { @text.is_empty() }
+  // The text, which is what a user gets, reads back as exactly these terms.
+  claim notation.reads_as(@text, @terms)
 
 pub spec fn Code.stands_for(self, day: Day) -> Bool { @terms.any(term => term.stands_for(day)) }
 

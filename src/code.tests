@@ -42,3 +42,10 @@ test "whatever is proposed, the code is exact and no longer than the old writer'
   expect OldModule.expand(text) == dates.list()
   expect text.size <= OldModule.write(dates.list()).size
 }
+
+test "the length that the claims go by is the old writer's" (days: List<Day>) {
+  dates = Dates.of(days)
+  old_code = OldModule.write(dates.list())
+  expect old_code.size == max(9 * dates.days.size - 1, 0)
+  expect Code.of(dates, []).text == old_code
+}

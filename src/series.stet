@@ -2,6 +2,7 @@
 // a term. legacy/roomcode.py defines how one is written, and what it means.
 import time
 import ./dates { Day, date_of }
+import ./notation
 
 // What an interval counts.
 pub table Unit | letter: Str {
@@ -65,6 +66,17 @@ fn days_left_in_month(day: Day) -> Int {
 }
 
 pub fn Slot.spelling(self) -> Text {
+  claim match @unit() {
+    :day => result.size == 0
+    :week => result.size == 1 and self is :weekday(day) and notation.weekday_named(result[0]) == day
+    :month => result.size > 1
+      and result[0] == '@'
+      and notation.position_named(result.bytes[1..]) == self
+      and not result.bytes[1..].has('@')
+  }
+
+  claim not result.has(',') and not result.has('!')
+
   match self {
     :whole_day => ""
     :weekday(weekday) => weekday_letters[weekday]
@@ -94,8 +106,27 @@ pub data Pattern { unit: Unit, interval: Interval, slots: List<Slot> }
   where not slots.is_empty() and slots.all(slot => slot.unit() == unit)
 
 pub fn Pattern.spelling(self) -> Text {
-  interval = if @interval == 1 { "" } else { "{@interval}" }
-  "{@unit.letter}{interval}{@slots.map(slot => slot.spelling()).join("")}"
+  claim notation.reads_as_pattern(result, self)
+  claim not result.has(',') and not result.has('!')
+
+  "{@unit.letter}{interval_spelling(@interval)}{@slots_spelling()}"
+}
+
+fn interval_spelling(interval: Interval) -> Text {
+  claim notation.interval_named(result) == interval
+  claim result.bytes.all(byte => byte.is_digit())
+
+  if interval == 1 { "" } else { "{interval}" }
+}
+
+fn Pattern.slots_spelling(self) -> Text {
+  claim notation.reads_as_slots(result, @unit, @slots)
+  claim result.size == 0 or not result[0].is_digit()
+  claim not result.has(',') and not result.has('!')
+
+  var text = ""
+  for slot in @slots { text.add(slot.spelling()) }
+  text
 }
 
 pub data Series { first: Day, last: Day, pattern: Pattern } where first <= last
@@ -120,11 +151,16 @@ pub fn Series.days(self) -> List<Day> {
 }
 
 pub fn Series.spelling(self) -> Text {
+  claim notation.reads_as_series(result, self)
+  claim not result.has(',') and not result.has('!')
+
   "{day_spelling(@first)}-{day_spelling(@last)}{@pattern.spelling()}"
 }
 
 pub fn day_spelling(day: Day) -> Text {
   claim result.size == 8
+  claim notation.day_named(result) == day
+  claim not result.has(',') and not result.has('!')
 
   date = date_of(day)
   "{date.year.zero_pad(4)}{date.month.zero_pad(2)}{date.day.zero_pad(2)}"

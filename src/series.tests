@@ -1,3 +1,4 @@
+import ./periods { days_of }
 import ./samples { Era, Sketch, dates_in, day_at }
 
 fn first_quarter(interval: Interval, slots: [Slot]) -> Series {
@@ -23,4 +24,18 @@ test "a series means to the old reader what it means here" (era: Era, sketch: Sk
 test "so does each slot, over two years" (era: Era, slot: Slot) {
   series = Sketch { from: 0, to: 800, interval: 1, slot, more: [] }.series(era)
   expect series.days() == dates_in(series.spelling()).days
+}
+
+// `days_of` stands in for `Series.days`, which would try millions of days.
+test "so does a series of any interval, anywhere in the calendar" (
+  a: Day,
+  b: Day,
+  interval: Interval,
+  slot: Slot,
+) {
+  first = min(a, b)
+  last = min(max(a, b), first + 100 * interval)
+  series = Series { first, last, pattern: Pattern { unit: slot.unit(), interval, slots: [slot] } }
+  days = dates_in(series.spelling()).days
+  expect days == days_of(series) and days.all(day => series.meets(day))
 }
