@@ -22,6 +22,13 @@ pub fn Comparison.of(dates: [Date], new_code: Str) -> Comparison {
       and (any OldModule.expand(code) returned back { code == new_code and back == dates })
   }
 
+  // A good code isn't refused.
+  claim if fails {
+    OldModule.expand failed _
+      or (any OldModule.expand(_) returned back { back != dates })
+      or (any OldModule.write(_) returned code { code.size < new_code.size })
+  }
+
   old_code = OldModule.write(dates)
   if not expands_to(old_code, dates) { fail Mismatch.old_code_differs }
   if not expands_to(new_code, dates) { fail Mismatch.new_code_differs }

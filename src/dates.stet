@@ -49,8 +49,8 @@ spec fn is_bad(line: [u8]) -> Bool { line.trim().size > 0 and day_on(line) is no
 
 pub spec fn has_bad_line(input: [u8]) -> Bool { lines_of(input).any(line => is_bad(line)) }
 
-pub spec fn lists(input: [u8], day: Day) -> Bool {
-  lines_of(input).any(line => day_on(line) == day)
+pub spec fn lists(input: [u8], day: Int) -> Bool {
+  lines_of(input).any(line => day_on(line) is some(listed) and listed == day)
 }
 
 pub fn parse_day(text: [u8]) -> Day? { Day.of((try Date.parse(text)).day_number()) }

@@ -2,8 +2,9 @@
 import cli
 import io
 import system
+import time
 import ./comparison { Comparison, Mismatch }
-import ./dates { Dates, NotADate, parse_list }
+import ./dates { Dates, Day, NotADate, has_bad_line, lists, parse_list }
 import ./old_module { BadCode, OldModule }
 import ./writer
 
@@ -20,21 +21,56 @@ Command is cli.Cli
 Source is cli.Cli { file as "FILE" }
 
 fn Source.read(self) -> List<u8> {
+  claim if succeeds {
+    any io.Reader.read_all(_, _) returned all { result == all }
+  }
+
   input = io.reader_or_stdin(@file?.path())
   input.read_all()
 }
 
-fn compare_writers(source: Source) -> Comparison {
-  listed = parse_list(source.read())
+fn compare_writers(input: [u8]) -> Comparison {
+  claim if has_bad_line(input) { fails NotADate { .. } }
+
+  // The new code is the writer's, for the dates on the input's lines.
+  claim if succeeds {
+    any writer.write(listed) returned code {
+      code.text == result.new_code and every day: Day { listed.has(day) == lists(input, day) }
+    }
+  }
+
+  // The old reader has expanded both codes to those dates.
+  claim if succeeds {
+    any Comparison.of(dates, _) returned both {
+      both == result
+        and every date: time.Date { dates.has(date) == lists(input, time.epoch_day(date)) }
+    }
+  }
+
+  listed = parse_list(input)
   Comparison.of(Dates.of(listed).list(), writer.write(listed).text)
 }
 
 // Returns all that the command prints, so that nothing is printed if it fails.
 fn run(command: Command) -> Text {
+  claim if succeeds and command is not :expand(_) {
+    any Source.read(_) returned input {
+      any compare_writers(given) returned both {
+        given == input
+          and result
+            == if command is :write(_) {
+              "{both.new_code}\n"
+            } else {
+              "old {both.old_code.size} {both.old_code}\nnew {both.new_code.size} {both.new_code}\n"
+            }
+      }
+    }
+  }
+
   match command {
-    :write(source) => "{compare_writers(source).new_code}\n"
+    :write(source) => "{compare_writers(source.read()).new_code}\n"
     :compare(source) => {
-      both = compare_writers(source)
+      both = compare_writers(source.read())
       "old {both.old_code.size} {both.old_code}\nnew {both.new_code.size} {both.new_code}\n"
     }
     :expand(source) => {
@@ -45,6 +81,17 @@ fn run(command: Command) -> Text {
 }
 
 fn main() -> u8 {
+  // Apart from the help, all that's printed is the whole output of a command that has succeeded.
+  claim before io.write_stdout(output) {
+    any run(_) returned text { output == text.bytes }
+  }
+
+  claim never uses Stdout except [io.write_stdout, cli.read, cli.report]
+  claim if run failed _ { result != 0 }
+  claim if run returned _ {
+    io.write_stdout.calls.size == 1 and (result == 0) == (io.write_stdout returned _)
+  }
+
   command = cli.read<Command>("roomcode") catch e { return cli.report(e) }
   output = run(command) catch e {
     return match e {

@@ -1,6 +1,7 @@
 // These tests run the real main, and the real Python, on a simulated machine.
 import system { FakeDisk, FakeEnv, FakeLog, FakeStdout }
 import ./old_module { OldModule }
+import ./samples { dates_in }
 
 with Env = FakeEnv.new(),
   Fs, Disk = FakeDisk.new(),
@@ -55,4 +56,16 @@ test "a missing file is reported" {
 test "no code is printed if the old reader disagrees" {
   OldModule.expand.answer_next([])
   expect run_on(each("write", "compare"), "2027-01-04\n") == 3 and Stdout.out == ""
+}
+
+test "no code is printed if the old reader disagrees about the new code alone" {
+  OldModule.expand.answer_next(dates_in("20270104-20270125Wm").list())
+  OldModule.expand.answer_next([])
+  expect run_on(each("write", "compare"), mondays) == 3 and Stdout.out == ""
+  expect Log.lines == ["roomcode: the new code doesn't expand to the dates"]
+}
+
+test "compare prints neither code if the last line isn't a date" {
+  expect run_on("compare", "{mondays}2027-02-0") == 1 and Stdout.out == ""
+  expect Log.lines == ["roomcode: line 5: expected a date from 0001-01-01 to 9999-12-31"]
 }
