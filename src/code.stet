@@ -16,6 +16,24 @@ pub spec fn Term.stands_for(self, day: Day) -> Bool {
   }
 }
 
+// Series come first, by their first dates, and then single dates, in order.
+spec fn Term.may_precede(self, later: Term) -> Bool {
+  match (self, later) {
+    (:repeating(a, _), :repeating(b, _)) => a.first <= b.first
+    (:repeating(_, _), :single(_)) => true
+    (:single(_), :repeating(_, _)) => false
+    (:single(a), :single(b)) => a < b
+  }
+}
+
+spec fn Term.meets_at_both_ends(self) -> Bool {
+  if self is :repeating(series, _) {
+    @stands_for(series.first) and @stands_for(series.last)
+  } else {
+    true
+  }
+}
+
 fn Term.spelling(self) -> Text {
   claim notation.reads_as_term(result, self)
   claim result.size > 0 and not result.has(',')
@@ -33,6 +51,10 @@ fn Term.spelling(self) -> Text {
 pub type Code { pub readonly terms: List<Term> = [], pub readonly text: Text = "" }
   // The text, which is what a user gets, reads back as exactly these terms.
   claim notation.reads_as(@text, @terms)
+  claim every at, term in @terms {
+    every earlier in @terms[..at] { earlier.may_precede(term) }
+  }
+  claim every term in @terms { term.meets_at_both_ends() }
 
 pub spec fn Code.stands_for(self, day: Day) -> Bool { @terms.any(term => term.stands_for(day)) }
 
@@ -45,7 +67,15 @@ pub fn Code.of(dates: Dates, proposals: [Series]) -> Code {
 
   wanted = Set.of(dates.days)
   var code = Code {}, unstated = copy wanted
-  for series in proposals {
+  usable = proposals
+    .filter(series => is_bounded_by_meetings(series, wanted))
+    .sorted_by(series => series.first)
+  for at, series in usable {
+    invariant every term in code.terms {
+      term is :repeating(earlier, _)
+        and every later in usable[at..] { earlier.first <= later.first }
+    }
+
     invariant every day: Day {
       wanted.has(day) == (code.stands_for(day) or unstated.has(day))
     }
@@ -65,6 +95,13 @@ pub fn Code.of(dates: Dates, proposals: [Series]) -> Code {
   code
 }
 
+fn is_bounded_by_meetings(series: Series, wanted: Set<Day>) -> Bool {
+  wanted.has(series.first)
+    and series.meets(series.first)
+    and wanted.has(series.last)
+    and series.meets(series.last)
+}
+
 // Unlike `Set.remove_all`, this doesn't visit the days that stay.
 fn remove_each(edit set: Set<Day>, days: [Day]) {
   proved require days.all_distinct(day => day) and days.all(day => set.has(day))
@@ -80,6 +117,8 @@ spec fn Code.cost(self) -> Int {
 }
 
 fn Code.add(edit self, term: Term) {
+  proved require term.meets_at_both_ends(), every earlier in @terms { earlier.may_precede(term) }
+  claim @terms == old @terms + [term]
   claim every day: Day {
     @stands_for(day) == ((old self).stands_for(day) or term.stands_for(day))
   }
@@ -92,6 +131,9 @@ fn Code.add(edit self, term: Term) {
 }
 
 fn Code.add_singles(edit self, days: [Day]) {
+  proved require days.strictly_sorted((a, b) => a < b),
+    every term in @terms { term is :repeating(_, _) }
+  claim @terms == old @terms + days.map(day => Term.single(day))
   claim every day: Day {
     @stands_for(day) == ((old self).stands_for(day) or days.has(day))
   }

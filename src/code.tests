@@ -1,5 +1,5 @@
 import ./old_module { OldModule }
-import ./samples { Era, Offset, Sketch, dates_in, day_at }
+import ./samples { Era, Offset, Sketch, dates_in, day_at, disturbed, expect_tidy }
 import ./series { Pattern }
 
 fn mondays(first: Str, last: Str) -> Series {
@@ -25,22 +25,42 @@ test "a series that's longer than the dates it would replace is left out" {
   expect coded("", [january]) == ""
 }
 
-test "whatever is proposed, the code is exact and no longer than the old writer's" (
+test "series are put in order, however they're proposed" {
+  proposals = [mondays("2027-06-07", "2027-06-28"), mondays("2027-01-04", "2027-01-25")]
+  expect coded("20270607-20270628Wm,20270104-20270125Wm,20270303,20270101", proposals)
+    == "20270104-20270125Wm,20270607-20270628Wm,20270101,20270303"
+}
+
+test "a series that doesn't begin and end on a meeting of its own is left out" {
+  proposal = each(
+    mondays("2026-12-28", "2027-01-25"),
+    mondays("2027-01-04", "2027-02-01"),
+    mondays("2027-01-03", "2027-01-25"),
+    mondays("2027-01-04", "2027-01-26"),
+  )
+  listed = "20270103,20270104,20270111,20270118,20270125,20270126"
+  expect coded(listed, [proposal]) == listed
+}
+
+test "whatever is proposed, the code is exact, tidy and no longer than the old writer's" (
   era: Era,
   sketches: List<Sketch>,
   added: List<Offset>,
   dropped: List<Offset>,
 ) {
-  proposals = sketches.map(sketch => sketch.series(era))
-  var days = proposals.flat_map(series => series.days()) + added.map(offset => era.day(offset))
-  for offset in dropped {
-    if not days.is_empty() { _ = days.swap_remove(offset % days.size) }
-  }
+  drawn = sketches.map(sketch => sketch.series(era))
+  dates = Dates.of(disturbed(era, drawn, added, dropped))
 
-  dates = Dates.of(days)
+  // Few drawn series begin and end on a meeting, so each is also proposed cut down to its meetings.
+  proposals = drawn + drawn.filter_map(series => {
+    meetings = series.days().filter(day => dates.days.has(day))
+    Series { ..series, first: try meetings.first(), last: try meetings.last() }
+  })
+
   text = Code.of(dates, proposals).text
   expect OldModule.expand(text) == dates.list()
   expect text.size <= OldModule.write(dates.list()).size
+  expect_tidy(text)
 }
 
 test "the length that the claims go by is the old writer's" (days: List<Day>) {

@@ -41,3 +41,24 @@ pub fn Sketch.series(self, era: Era) -> Series {
     pattern: Pattern { unit, interval: @interval, slots },
   }
 }
+
+// Returns the days of some series, with a few added and a few dropped, in no order.
+pub fn disturbed(era: Era, series: [Series], added: [Offset], dropped: [Offset]) -> List<Day> {
+  var days = series.flat_map(one => one.days()) + added.map(offset => era.day(offset))
+  for offset in dropped {
+    if not days.is_empty() { _ = days.swap_remove(offset % days.size) }
+  }
+
+  days
+}
+
+// Checks the rules in NOTES.md about a code's terms. It goes by the text and the old reader alone.
+pub fn expect_tidy(code: Str) {
+  if code.is_empty() { return }
+  terms = code.split(',').list()
+  expect terms.map(term => (term.size == 8, term[..8])).is_sorted()
+  for term in terms.filter(term => term.size > 8) {
+    dates = OldModule.expand(term)
+    expect [dates[0], dates[dates.size - 1]] == OldModule.expand("{term[..8]},{term[9..17]}")
+  }
+}

@@ -49,7 +49,7 @@ pub fn propose(dates: Dates, effort: Int = default_effort) -> List<Series> {
     if review.chart.cost == cost { break }
   }
 
-  chosen.sorted_by(series => series.first)
+  chosen
 }
 
 // A second look at the chosen series, now that all of them are known. That joins the pieces of one

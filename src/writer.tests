@@ -1,7 +1,7 @@
 import random
 import ./old_module { OldModule }
 import ./periods { Window }
-import ./samples { Era, Offset, Sketch, dates_in }
+import ./samples { Era, Offset, Sketch, dates_in, disturbed, expect_tidy }
 import ./series { Slot }
 
 fn rewritten(code: Str) -> Text { write(dates_in(code).days).text }
@@ -37,23 +37,19 @@ test "a short break is stated as exceptions, and a long one splits the series" {
     == "20270104-20270222Wm,20270322-20270531Wm"
 }
 
-test "any schedule's code is exact, no longer than the old one, and the same in any order" (
+test "any schedule's code is exact, tidy, no longer than the old one, and the same in any order" (
   era: Era,
   sketches: [Sketch; 3],
   added: List<Offset>,
   dropped: List<Offset>,
   seed: u64,
 ) {
-  var days =
-    sketches.flat_map(sketch => sketch.series(era).days()) + added.map(offset => era.day(offset))
-  for offset in dropped {
-    if not days.is_empty() { _ = days.swap_remove(offset % days.size) }
-  }
-
+  var days = disturbed(era, sketches.map(sketch => sketch.series(era)), added, dropped)
   text = write(days).text
   dates = Dates.of(days).list()
   expect OldModule.expand(text) == dates
   expect text.size <= OldModule.write(dates).size
+  expect_tidy(text)
 
   var rng = random.new(seed)
   rng.shuffle(edit days)
