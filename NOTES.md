@@ -20,6 +20,7 @@
 - A list with no dates has the empty code.
 - Blank lines, spaces around a date and a byte-order mark are ignored.
 - A code has its series first, by their first dates, and then its single dates, in order.
-- A series that's written begins and ends on a meeting. It's only used if it makes the code shorter,
-  so two dates are always listed.
+- A series that's written begins and ends on a meeting. It's only used if it makes the code shorter:
+  it's shorter than a list of the dates that no other term gives. So two dates are always listed.
+- A date is only listed if no series gives it.
 - A pattern needn't be one that anybody meant. Any series that shortens the code may be used.

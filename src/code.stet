@@ -4,6 +4,8 @@ import ./dates { Dates, Day }
 import ./notation
 import ./series { Series, day_spelling }
 
+part proofs/code
+
 // A date takes eight digits and a separator, whether it's listed or is an exception.
 pub const date_cost = 9
 
@@ -58,48 +60,118 @@ pub type Code { pub readonly terms: List<Term> = [], pub readonly text: Text = "
 
 pub spec fn Code.stands_for(self, day: Day) -> Bool { @terms.any(term => term.stands_for(day)) }
 
+spec fn Code.term_texts(self) -> [[u8]] {
+  if @terms.is_empty() { [] } else { @text.bytes.parts(',') }
+}
+
+spec fn Code.only_one_gives(self, at: Int, day: Day) -> Bool {
+  every other, term in @terms { term.stands_for(day) == (other == at) }
+}
+
+// Says that each series is shorter than a list of the days that no other term gives, and that no
+// other term gives a listed day.
+pub spec fn Code.has_no_idle_term(self, days: [Day]) -> Bool {
+  opaque
+  every at, term in @terms {
+    match term {
+      :single(day) => @only_one_gives(at, day)
+      :repeating(_, _) =>
+        @term_texts()[at].size < listed_size(days.count(day => @only_one_gives(at, day)))
+    }
+  }
+}
+
 // The old writer's length: eight digits for each date, with commas between them.
 pub spec fn listed_size(count: Int) -> Int { max(9 * count - 1, 0) }
 
 pub fn Code.of(dates: Dates, proposals: [Series]) -> Code {
   claim every day: Day { result.stands_for(day) == dates.days.has(day) }
   claim result.text.size <= listed_size(dates.days.size)
+  claim result.has_no_idle_term(dates.days)
 
   wanted = Set.of(dates.days)
   var code = Code {}, unstated = copy wanted
-  usable = proposals
-    .filter(series => is_bounded_by_meetings(series, wanted))
-    .sorted_by(series => series.first)
-  for at, series in usable {
-    invariant every term in code.terms {
-      term is :repeating(earlier, _)
-        and every later in usable[at..] { earlier.first <= later.first }
-    }
-
+  offers = usable_offers(proposals, wanted)
+  last_to_meet = last_offers(offers)
+  spec var owned: [[Day]] = []
+  for at, offer in offers {
     invariant every day: Day {
       wanted.has(day) == (code.stands_for(day) or unstated.has(day))
     }
 
+    invariant every day in unstated { not code.stands_for(day) }
     invariant code.cost() + date_cost * unstated.size <= date_cost * wanted.size
+    invariant code.has_only_series_before(offers[at..])
+    invariant code.is_paid_for_by(owned) and are_settled(owned, last_to_meet, at)
 
-    days = series.days()
-    term = Term.repeating(series, days.filter(day => not wanted.has(day)))
-    newly_stated = days.filter(day => unstated.has(day))
-    if term.spelling().size + 1 < date_cost * newly_stated.size {
+    term = offer.term(wanted)
+    newly_stated = offer.days.filter(day => unstated.has(day))
+
+    // A series is paid for only by the days that no other gives. Leaving one out can only add to
+    // the others' own days, so those that were kept still pay.
+    own = newly_stated.filter(day => last_to_meet.get(day) == at)
+    if term.spelling().size + 1 < date_cost * own.size {
+      spec before = code
       code.add(term)
+      proof filter_stays_sorted(newly_stated, day => last_to_meet.get(day) == at)
+      proof one_more_paid_for(before, code, term, owned, own, last_to_meet, at)
+      spec owned = owned + [own]
       remove_each(edit unstated, newly_stated)
     }
   }
 
-  code.add_singles(unstated.keys().sorted())
+  singles = unstated.keys().sorted()
+  spec with_series = code
+  code.add_singles(singles)
+  proof none_is_idle(with_series, code, owned, singles, dates.days)
   code
 }
 
+// A series with its days, which are slow to work out.
+type Offer { series: Series, days: List<Day> }
+  claim every day: Day { @days.has(day) == @series.meets(day) }
+  claim @days.strictly_sorted((a, b) => a < b)
+
+fn Offer.term(self, wanted: Set<Day>) -> Term {
+  claim result is :repeating(series, _) and series == @series
+  claim every day: Day {
+    result.stands_for(day) == (@days.has(day) and wanted.has(day))
+  }
+
+  Term.repeating(@series, @days.filter(day => not wanted.has(day)))
+}
+
+// Returns the proposals that begin and end on a meeting, by their first dates.
+fn usable_offers(proposals: [Series], wanted: Set<Day>) -> List<Offer> {
+  claim every offer in result { is_bounded_by_meetings(offer.series, wanted) }
+  claim every at, offer in result {
+    every later in result[at..] { offer.series.first <= later.series.first }
+  }
+
+  proposals
+    .filter(series => is_bounded_by_meetings(series, wanted))
+    .sorted_by(series => series.first)
+    .map(series => Offer { series, days: series.days() })
+}
+
 fn is_bounded_by_meetings(series: Series, wanted: Set<Day>) -> Bool {
-  wanted.has(series.first)
-    and series.meets(series.first)
-    and wanted.has(series.last)
-    and series.meets(series.last)
+  [series.first, series.last].all(day => wanted.has(day) and series.meets(day))
+}
+
+// For each day, returns the position of the last offer that meets on it.
+fn last_offers(offers: [Offer]) -> Map<Day, Size> {
+  claim every at, offer in offers {
+    every day in offer.days { result.get(day) is some(last) and at <= last }
+  }
+
+  claim every day, last in result { last < offers.size and offers[last].days.has(day) }
+
+  var latest = Map<Day, Size>()
+  for at, offer in offers {
+    for day in offer.days { latest[day] = at }
+  }
+
+  latest
 }
 
 // Unlike `Set.remove_all`, this doesn't visit the days that stay.
@@ -119,6 +191,7 @@ spec fn Code.cost(self) -> Int {
 fn Code.add(edit self, term: Term) {
   proved require term.meets_at_both_ends(), every earlier in @terms { earlier.may_precede(term) }
   claim @terms == old @terms + [term]
+  claim @term_texts() == (old self).term_texts() + [term.spelling().bytes]
   claim every day: Day {
     @stands_for(day) == ((old self).stands_for(day) or term.stands_for(day))
   }
@@ -134,6 +207,7 @@ fn Code.add_singles(edit self, days: [Day]) {
   proved require days.strictly_sorted((a, b) => a < b),
     every term in @terms { term is :repeating(_, _) }
   claim @terms == old @terms + days.map(day => Term.single(day))
+  claim (old self).term_texts().is_prefix_of(@term_texts())
   claim every day: Day {
     @stands_for(day) == ((old self).stands_for(day) or days.has(day))
   }

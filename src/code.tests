@@ -1,6 +1,6 @@
 import ./old_module { OldModule }
 import ./samples { Era, Offset, Sketch, dates_in, day_at, disturbed, expect_tidy }
-import ./series { Pattern }
+import ./series { Pattern, Slot }
 
 fn mondays(first: Str, last: Str) -> Series {
   pattern = Pattern { unit: :week, interval: 1, slots: [:weekday(0)] }
@@ -23,6 +23,22 @@ test "a series that's longer than the dates it would replace is left out" {
   expect coded("20270104,20270111,20270125", [january]) == "20270104,20270111,20270125"
   expect coded("20270104-20270125Wm", [january, january]) == "20270104-20270125Wm"
   expect coded("", [january]) == ""
+}
+
+test "so is one that later series leave too few dates of its own" {
+  spring = mondays("2027-01-25", "2027-03-29")
+  expect coded("20270111-20270329Wm", [mondays("2027-01-11", "2027-02-22"), spring])
+    == "20270125-20270329Wm,20270111,20270118"
+  expect coded("20270104-20270329Wm", [mondays("2027-01-04", "2027-02-22"), spring])
+    == "20270104-20270222Wm,20270125-20270329Wm"
+}
+
+test "a series that only ties with a list is left out" {
+  proposal = mondays("2027-01-04", "2027-01-18")
+  slots = List.filled(8, Slot.weekday(0))
+  padded = Series { ..proposal, pattern: Pattern { ..proposal.pattern, slots } }
+  expect padded.spelling().size == 26
+  expect coded("20270104-20270118Wm", [padded]) == "20270104,20270111,20270118"
 }
 
 test "series are put in order, however they're proposed" {

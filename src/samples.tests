@@ -57,8 +57,17 @@ pub fn expect_tidy(code: Str) {
   if code.is_empty() { return }
   terms = code.split(',').list()
   expect terms.map(term => (term.size == 8, term[..8])).is_sorted()
-  for term in terms.filter(term => term.size > 8) {
-    dates = OldModule.expand(term)
-    expect [dates[0], dates[dates.size - 1]] == OldModule.expand("{term[..8]},{term[9..17]}")
+
+  var terms_giving = Map<Day, Int>()
+  for day in terms.flat_map(term => dates_in(term).days) { terms_giving.increment(day) }
+  for term in terms {
+    days = dates_in(term).days
+    sole_days = days.count(day => terms_giving.get(day) == 1)
+    if term.size == 8 {
+      expect sole_days == 1
+    } else {
+      expect dates_in("{term[..8]},{term[9..17]}").days == [days[0], days[days.size - 1]]
+      expect ",{term}".size < ",YYYYMMDD".size * sole_days
+    }
   }
 }

@@ -7,6 +7,7 @@ pub fn write(listed: [Day]) -> Code {
   // No meeting is added, and none is lost.
   claim every day: Day { result.stands_for(day) == listed.has(day) }
   claim result.text.size <= listed_size(Dates.of(listed).days.size)
+  claim result.has_no_idle_term(Dates.of(listed).days)
 
   dates = Dates.of(listed)
   Code.of(dates, search.propose(dates))
@@ -18,4 +19,8 @@ pub proof fn order_is_ignored(a: [Day], b: [Day]) {
   claim if write(a) returns first and write(b) returns second { first.text == second.text }
 
   same_members_sorted(Dates.of(a).days, Dates.of(b).days, (x, y) => x < y)
+}
+
+pub proof fn two_dates_are_listed(a: Day, b: Day) {
+  claim if write([a, b]) returns code { code.terms.all(term => term is :single(_)) }
 }

@@ -1,10 +1,16 @@
 #!/usr/bin/env python3
 """Runs the built program, $PROGRAM, on fifty years of dates of several shapes."""
 
+import collections
 import datetime
 import os
 import random
 import subprocess
+import sys
+
+sys.dont_write_bytecode = True
+sys.path.insert(0, os.path.join(os.path.dirname(__file__), "..", "legacy"))
+import roomcode
 
 rng = random.Random(1)
 START = datetime.date(2000, 1, 1)
@@ -16,6 +22,8 @@ SHAPES = {
     "working days, with holidays": (lambda day: day.weekday() < 5 and rng.random() > 0.04, 0.05),
     "school terms": (lambda day: day.weekday() in (1, 3) and day.month not in (7, 8), 0.03),
     "no pattern": (lambda day: rng.random() < 0.1, 1),
+    # The search runs out of effort here, and proposes series that later ones have made useless.
+    "four days in five": (lambda day: rng.random() < 0.8, 0.25),
 }
 
 
@@ -25,12 +33,28 @@ def run(command, text):
     ).stdout
 
 
+def check_terms(code):
+    """Checks the rules in NOTES.md about a code's terms."""
+    terms = code.split(",")
+    assert terms == sorted(terms, key=lambda term: (len(term) == 8, term[:8]))
+    terms_giving = collections.Counter(day for term in terms for day in roomcode.expand(term))
+    for term in terms:
+        days = roomcode.expand(term)
+        listed = roomcode.write(day for day in days if terms_giving[day] == 1)
+        if len(term) == 8:
+            assert listed == term, term
+        else:
+            assert roomcode.write([days[0], days[-1]]) == f"{term[:8]},{term[9:17]}", term
+            assert len(term) < len(listed), term
+
+
 for name, (meets, share) in SHAPES.items():
     lines = [f"{day}\n" for day in DAYS if meets(day)]
     code = run("write", "".join(lines)).rstrip("\n")
     assert run("expand", code) == "".join(lines), name
     old_length = 9 * len(lines) - 1
     assert len(code) <= share * old_length, (name, len(code), old_length)
+    check_terms(code)
 
     rng.shuffle(lines)
     assert run("compare", "".join(lines)).endswith(f"\nnew {len(code)} {code}\n"), name
