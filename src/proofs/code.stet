@@ -46,10 +46,6 @@ proof fn one_more_paid_for(
   require own.strictly_sorted((a, b) => a < b)
   require every day in own { term.stands_for(day) and not before.stands_for(day) }
   claim after.is_paid_for_by(owned + [own])
-
-  prove every days in owned {
-    every day in days { not term.stands_for(day) }
-  }
 }
 
 proof fn none_is_idle(before: Code, after: Code, owned: [[Day]], singles: [Day], days: [Day]) {
@@ -63,11 +59,8 @@ proof fn none_is_idle(before: Code, after: Code, owned: [[Day]], singles: [Day],
   claim after.has_no_idle_term(days)
 
   prove every at, own in owned { own.size <= days.count(day => after.only_one_gives(at, day)) } by {
-    prove every day in own { before.stands_for(day) and after.only_one_gives(at, day) }
     counts_at_least(own, days, day => after.only_one_gives(at, day))
   }
-
-  prove every at, day in singles { after.only_one_gives(owned.size + at, day) }
 }
 
 proof fn counts_at_least(few: [Day], many: [Day], passes: fn(Day) -> Bool) {
