@@ -20,3 +20,17 @@ test "every series that's proposed begins and ends on a meeting" (
     expect [series.first, series.last].all(day => series.meets(day) and dates.days.has(day))
   }
 }
+
+// The claims would allow `Code.of` to leave out every series.
+test "leaving out series never makes a code longer than the search priced it" (
+  era: Era,
+  sketches: [Sketch; 3],
+  added: List<Offset>,
+  dropped: List<Offset>,
+) {
+  dates = Dates.of(disturbed(era, sketches.map(sketch => sketch.series(era)), added, dropped))
+  proposals = propose(dates, effort: 0)
+  var chart = Chart.of(dates)
+  for series in proposals { chart.state(series) }
+  expect Code.of(dates, proposals).text.size <= max(chart.cost - 1, 0)
+}

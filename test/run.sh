@@ -11,3 +11,16 @@ echo tomorrow | "$PROGRAM" write > out 2> err || status=$?
 test "$status" = 1
 test ! -s out
 grep -q 'line 1: expected a date' err
+
+status=0
+"$PROGRAM" rewrite dates > out 2> err || status=$?
+test "$status" = 2
+test ! -s out
+
+# A code that couldn't be written isn't reported as a success.
+if [ -w /dev/full ]; then
+  status=0
+  "$PROGRAM" write dates > /dev/full 2> err || status=$?
+  test "$status" = 2
+  grep -q 'the output was lost' err
+fi
