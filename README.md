@@ -39,22 +39,37 @@ A code is terms with commas between them. The top of legacy/roomcode.py has the 
 | `20270104-20270628Wm!20270531` | Mondays, except 31 May |
 
 ## How sure it is
-**Proved,** for every list of dates for which the writer returns:
-- The terms that it chooses stand for exactly those dates, with none added or lost. That goes by
-  this program's own definition of a series. That the old reader takes their text the same way is
-  tested, and checked on every run.
-- The code is never longer than eight digits for each distinct date with commas between them, which
-  is what the old writer gives.
+**Proved,** for every run that doesn't panic or go on forever:
+- A list is refused exactly when one of its lines is neither blank nor a date, and the line number
+  in the failure is that of the first. Otherwise the writer and the check get exactly the dates on
+  its lines.
+- The code's text reads back as terms that stand for exactly those dates, with none added or lost,
+  and it can't be read as any other dates. That goes by this program's own statement of the grammar,
+  in src/notation.stet, and of the days that a series meets on, in `Series.meets`. That the old
+  reader takes a code the same way is tested, and checked on every run.
+- The code is never longer than eight digits for each distinct date with commas between them. That
+  the old writer gives that length is tested.
 - Lists with the same dates get the same code, whatever their order and repeats.
+- Series come first, by their first dates, and then single dates, in order. Each series begins and
+  ends on a meeting, and is shorter than a list of the dates that no other term gives. No listed
+  date is given by another term, and two dates alone are always listed.
+- `write` and `compare` print that code, only once it has passed the check below, and print nothing
+  to standard output if the list or the code is refused.
 
 **Checked on every run** of `write` and `compare`: the old reader expands both writers' codes, each
 has to give exactly the dates, and the new one mustn't be longer. Otherwise no code is printed.
 
-**Only tested:** reading the list, printing, the Python module, that the search ends without a panic,
-and that it finds patterns at all. The code is short, but isn't always the shortest possible, most of
-all where several schedules overlap.
+**Only tested:**
+- That the search ends without a panic, and that patterns are found and used at all. A writer that
+  listed every date would meet all the claims. The code is short, but isn't always the shortest
+  possible, most of all where several schedules overlap.
+- The Python module, and the `expand` command.
+- That the input comes from the file that was named, the error messages, and which exit code each
+  failure has.
 
 ## Where things are
 src/writer.stet is the writer. src/search.stet chooses among the series that src/discovery.stet finds
-and src/chart.stet prices. src/code.stet makes an exact code of whatever was chosen, so the search can
-change without touching a proof. src/comparison.stet has the old reader check the result.
+and src/chart.stet prices. src/code.stet makes an exact code of whatever was chosen, and leaves out
+any series that doesn't pay, so the search can change without touching a proof. src/notation.stet
+says how a code's text is read, for the claims. src/comparison.stet has the old reader check the
+result.

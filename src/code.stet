@@ -1,5 +1,5 @@
-// Builds a code from any series that are proposed. The code is exact, and no longer than a plain
-// list, however bad the proposals are.
+// Builds a code from any series that are proposed. The code is exact, in order, no longer than a
+// plain list and free of idle terms, however bad the proposals are.
 import ./dates { Dates, Day }
 import ./notation
 import ./series { Series, day_spelling }
