@@ -87,6 +87,10 @@ fn main() -> u8 {
   }
 
   claim never uses Stdout except [io.write_stdout, cli.read, cli.report]
+
+  // The command that was asked for is run, and the exit code is 0 only if its output was written.
+  claim cli.read<Command> failed _
+    or any cli.read<Command>(_, _, _, _, _) returned asked { run(command: asked) called }
   claim if run failed _ { result != 0 }
   claim if run returned _ {
     io.write_stdout.calls.size == 1 and (result == 0) == (io.write_stdout returned _)
