@@ -37,6 +37,11 @@ test "a short break is stated as exceptions, and a long one splits the series" {
     == "20270104-20270222Wm,20270322-20270531Wm"
 }
 
+test "four weeks on and one off doesn't need exceptions for each week off" {
+  code = "20270104-20291128W5mw,20270111-20291205W5mw,20270118-20291212W5mw,20270125-20291219W5mw"
+  expect rewritten(code).size <= code.size
+}
+
 test "any schedule's code is exact, tidy, no longer than the old one, and the same in any order" (
   era: Era,
   sketches: [Sketch; 3],
