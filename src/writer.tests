@@ -2,7 +2,7 @@ import random
 import ./old_module { OldModule }
 import ./periods { Window }
 import ./samples { Era, Offset, Sketch, dates_in, disturbed, expect_tidy }
-import ./series { Slot }
+import ./series { Pattern, Series, Slot }
 
 fn rewritten(code: Str) -> Text { write(dates_in(code).days).text }
 
@@ -78,4 +78,29 @@ test "a simple series of five periods or more never gets a longer code than its 
   if Window.of(series).periods().size >= 5 {
     expect write(series.days()).text.size <= series.spelling().size
   }
+}
+
+type PeriodsOn = Int where 2 <= it <= 20
+type PeriodsOff = Int where 1 <= it <= 10
+
+// Over a few cycles it can be as short to state the breaks, so this takes enough to tell.
+const cycles = 40
+
+test "a rota takes no more than a series for each period of its cycle that has meetings" (
+  sketch: Sketch,
+  on: PeriodsOn,
+  off: PeriodsOff,
+) {
+  more = if sketch.slot.unit() is :month { List<Slot>() } else { sketch.more }
+  drawn = Sketch { ..sketch, more }.series(:present)
+  pattern = Pattern { ..drawn.pattern, interval: on + off }
+  start = pattern.unit.period_of(drawn.first)
+  var days = List<Day>()
+  for first in start..start + on {
+    last = first + (cycles - 1) * pattern.interval
+    window = Window { unit: pattern.unit, interval: pattern.interval, first, last }
+    days.append(window.days(pattern.slots))
+  }
+
+  expect write(days).text.size < on * (Series { ..drawn, pattern }.spelling().size + 1)
 }
