@@ -12,12 +12,17 @@ import ./series { Interval, Ordinal, Pattern, Slot, Unit, Weekday }
 const lookahead = 6
 
 // Returns series for some of the chart's open dates, which have to be in order. The series may
-// overlap.
-pub fn candidates(chart: Chart, open_days: [Day], units: [Unit]) -> List<Candidate> {
+// overlap. If `only` is given, they all have that interval.
+pub fn candidates(
+  chart: Chart,
+  open_days: [Day],
+  units: [Unit],
+  only: Interval? = none,
+) -> List<Candidate> {
   var found = List<Candidate>()
   for unit in units {
     slots = slots_of(unit)
-    for window in promising_windows(chart, open_days, unit) {
+    for window in promising_windows(chart, open_days, unit, only) {
       found.append(candidates_in(chart, window, slots))
     }
   }
@@ -43,7 +48,7 @@ fn slots_of(unit: Unit) -> List<Slot> {
   }
 }
 
-fn promising_windows(chart: Chart, open_days: [Day], unit: Unit) -> Set<Window> {
+fn promising_windows(chart: Chart, open_days: [Day], unit: Unit, only: Interval?) -> Set<Window> {
   var windows = Set<Window>(), busy = List<(Int, Period)>()
   for days in open_days.chunks_by(day => unit.period_of(day)) {
     number = unit.period_of(days[0])
@@ -51,7 +56,7 @@ fn promising_windows(chart: Chart, open_days: [Day], unit: Unit) -> Set<Window> 
 
     // Three dates can pay for a series even if nothing repeats.
     if days.size >= 3 {
-      windows.add(Window { unit, interval: 1, first: number, last: number })
+      windows.add(Window { unit, interval: only else 1, first: number, last: number })
     }
   }
 
@@ -60,20 +65,20 @@ fn promising_windows(chart: Chart, open_days: [Day], unit: Unit) -> Set<Window> 
       if period.day_at(slot) is some(day) and chart.is_open(day) { number } else { none }
     })
 
-    windows.extend(repeats(chart, slot, hits))
+    windows.extend(repeats(chart, slot, hits, only))
   }
 
   windows
 }
 
 // Returns windows in which a slot repeats. `hits` are the periods in which it has an open date.
-fn repeats(chart: Chart, slot: Slot, hits: [Int]) -> List<Window> {
+fn repeats(chart: Chart, slot: Slot, hits: [Int], only: Interval?) -> List<Window> {
   unit = slot.unit()
 
   // How far each interval has been followed in each phase, so that no stretch is followed twice.
   var followed = Map<(Int, Int), Int>(), windows = List<Window>()
   for at, first in hits {
-    for interval in likely_intervals(unit, first, hits[at + 1..].first_items(lookahead)) {
+    for interval in likely_intervals(unit, first, hits[at + 1..].first_items(lookahead), only) {
       cycle = (Int(interval), first.floor_mod(interval))
       if followed.get(cycle) is some(reached) and reached >= first { continue }
       (last, reached) =
@@ -87,7 +92,8 @@ fn repeats(chart: Chart, slot: Slot, hits: [Int]) -> List<Window> {
   windows
 }
 
-fn likely_intervals(unit: Unit, first: Int, later: [Int]) -> List<Interval> {
+fn likely_intervals(unit: Unit, first: Int, later: [Int], only: Interval?) -> List<Interval> {
+  if only is some(interval) { return [interval] }
   var intervals = later.map(number => Interval(number - first))
 
   // Many months have no fifth Friday, so the gap between two can be a multiple of the interval.
@@ -170,4 +176,43 @@ fn drop_overlapping(chart: Chart, months: [Period], edit slots: List<Slot>) {
   }
 
   slots = kept.sorted().map(at => slots[at])
+}
+
+// The longest rota that's looked for, in days, weeks or months. It takes in a year of weeks.
+const max_cycle = 60
+
+// Returns the length of a rota, such as 5 for four weeks on and one off. That's the number of
+// periods after which the open dates repeat best, if it does clearly better than one period.
+pub fn likely_cycle(chart: Chart, open_days: [Day], unit: Unit) -> Interval? {
+  // A date has several positions in its month. It's judged by the one that the most dates share.
+  var slots = slots_of(unit)
+  slots.sort_by_int(slot => -open_days.count(day => slot.picks(day)))
+
+  // For each interval, how many of the dates don't follow on from an earlier one.
+  var starts = List.filled(max_cycle + 1, 0)
+  for day in open_days {
+    slot = slots.first_where(each => each.picks(day)) else panic("some slot picks every day")
+    number = unit.period_of(day)
+    for interval in 1..=max_cycle {
+      if not follows_on(chart, slot, number, interval) { starts[interval] += 1 }
+    }
+  }
+
+  var best: Interval = 1
+  for interval in 2..=max_cycle {
+    if starts[interval] < starts[best] { best = interval }
+  }
+
+  if 4 * starts[best] < 3 * starts[1] { best } else { none }
+}
+
+// Says whether a series that meets in period `number` would last have met on an open date.
+fn follows_on(chart: Chart, slot: Slot, number: Int, interval: Interval) -> Bool {
+  var earlier = number - interval
+  while Period.numbered(slot.unit(), earlier) is some(period) {
+    if period.day_at(slot) is some(day) { return chart.is_open(day) }
+    earlier -= interval
+  }
+
+  false
 }

@@ -7,24 +7,38 @@ import ./discovery
 import ./periods { days_of }
 import ./series { Series, Unit }
 
+// Which intervals are tried.
+type Guess =
+  | gaps   // those from each date to the next few
+  | cycle  // only the length of a rota, if there seems to be one
+
 // One stage of a search: what it counts a date as worth, and the patterns that it may use.
-table Stage    | reward: Reward | units: [Unit] {
+table Stage    | reward: Reward | guess: Guess | units: [Unit] {
   // Listing a date takes nine characters, but another series can often state it for far less. At a
   // low reward only long, clean series pay. That keeps one sprawling series, full of exceptions,
   // from being chosen over the two that it overlaps.
-  clean        | 3              | [:week, :month, :day]
+  clean        | 3              | :gaps        | [:week, :month, :day]
 
   // Five monthly slots can spell a weekday, so one monthly series can swallow a weekly one.
-  clean_weekly | 3              | [:week, :day]
+  clean_weekly | 3              | :gaps        | [:week, :day]
+
+  // A rota takes a series for each period of its cycle that has meetings. Each saves less than one
+  // series with all the breaks as exceptions, so they're only chosen when it's out of the running.
+  weekly_rota  | date_cost      | :cycle       | [:week]
+  monthly_rota | date_cost      | :cycle       | [:month]
+  daily_rota   | date_cost      | :cycle       | [:day]
 
   // Every search ends with this stage, which takes whatever makes the code shorter.
-  all_that_pay | date_cost      | [:week, :month, :day]
+  all_that_pay | date_cost      | :gaps        | [:week, :month, :day]
 }
+
+const first_strategy: List<Stage> = [:clean, :all_that_pay]
+const rota_stages: List<Stage> = [:weekly_rota, :monthly_rota, :daily_rota]
 
 // No one way to search is best for all dates, so a series is reconsidered in each of these.
 const strategies: List<List<Stage>> = [
   [:all_that_pay],
-  [:clean, :all_that_pay],
+  first_strategy,
   [:clean_weekly, :all_that_pay],
 ]
 
@@ -41,12 +55,22 @@ const neighbors = 3
 
 pub fn propose(dates: Dates, effort: Int = default_effort) -> List<Series> {
   var chart = Chart.of(dates)
-  var chosen = cover(edit chart, dates.days, [:clean, :all_that_pay])
+  var chosen = cover(edit chart, dates.days, first_strategy)
   var review = Review { dates, chart, effort_left: effort }
-  for _ in 0..max_passes {
-    cost = review.chart.cost
-    chosen = review.improve(chosen)
-    if review.chart.cost == cost { break }
+  chosen = review.settle(chosen)
+  if dates.days.size > effort { return chosen }  // There are too many to search again.
+
+  // A rota may have been cut into a series for each cycle, which is too many to reconsider
+  // together. So each kind is tried from the start.
+  for stage in rota_stages {
+    var fresh = Chart.of(dates)
+    var rota = cover(edit fresh, dates.days, [stage])
+    if rota.is_empty() { continue }
+    rota.append(cover(edit fresh, dates.days, first_strategy))
+    if fresh.cost < review.chart.cost {
+      review.chart = fresh
+      chosen = review.settle(rota)
+    }
   }
 
   chosen
@@ -55,6 +79,17 @@ pub fn propose(dates: Dates, effort: Int = default_effort) -> List<Series> {
 // A second look at the chosen series, now that all of them are known. That joins the pieces of one
 // pattern, and trims or drops a series that later ones overlap.
 type Review { dates: read Dates, chart: Chart, effort_left: Int }
+
+// Makes passes over the series that the chart states, until one gains nothing.
+fn Review.settle(edit self, take chosen: List<Series>) -> List<Series> {
+  for _ in 0..max_passes {
+    cost = @chart.cost
+    chosen = @improve(chosen)
+    if @chart.cost == cost { break }
+  }
+
+  chosen
+}
 
 // Makes one pass over the series. It ends, since each change shortens the code.
 fn Review.improve(edit self, chosen: [Series]) -> List<Series> {
@@ -114,7 +149,7 @@ fn cover(edit chart: Chart, days: [Day], stages: [Stage]) -> List<Series> {
   for stage in stages {
     chart.reward = stage.reward
     loop {
-      more = choose_round(edit chart, days, stage.units)
+      more = choose_round(edit chart, days, stage)
       if more.is_empty() { break }
       chosen.append(more)
     }
@@ -125,9 +160,9 @@ fn cover(edit chart: Chart, days: [Day], stages: [Stage]) -> List<Series> {
 
 // States the best candidates, one after another. It stops at those that are less than half as good
 // as the first, since the dates that are left by then may show better ones.
-fn choose_round(edit chart: Chart, days: [Day], units: [Unit]) -> List<Series> {
+fn choose_round(edit chart: Chart, days: [Day], stage: Stage) -> List<Series> {
   open_days = days.filter(day => chart.is_open(day))
-  var queue = Heap.of(discovery.candidates(chart, open_days, units), is_better)
+  var queue = Heap.of(stage.candidates(chart, open_days), is_better)
   var chosen = List<Series>()
   least = (queue.peek()?.saving else 0) / 2
   while queue.pop(is_better) is some(best) and best.saving >= least {
@@ -142,6 +177,16 @@ fn choose_round(edit chart: Chart, days: [Day], units: [Unit]) -> List<Series> {
   }
 
   chosen
+}
+
+fn Stage.candidates(self, chart: Chart, open_days: [Day]) -> List<Candidate> {
+  match @guess {
+    :gaps => discovery.candidates(chart, open_days, @units)
+    :cycle => @units.flat_map(unit => {
+      cycle = discovery.likely_cycle(chart, open_days, unit) else return List<Candidate>()
+      discovery.candidates(chart, open_days, [unit], only: cycle)
+    })
+  }
 }
 
 // A tie goes to the unit that's listed first, so that every other Monday is W2m and not D14.

@@ -67,14 +67,18 @@ expect rewritten("19690101-19690501M@1m@Lm@Lt@Lf") == "19690106-19690429M@1m@Lm@
 // Here the 26th to the 31st are nearly always among the last weekdays, but need exceptions.
 expect rewritten("20990601-21000301M@1@4m@5f@Lm@Lt@Lw@Lr@Ls").size <= 41
 
-// With only a few periods, the slots that it has may not repeat at all. Of several monthly slots,
-// each day can be picked in up to four ways, and the search doesn't try every combination.
+// Of several monthly slots, each day can be picked in up to four ways, and the search doesn't try
+// every combination. So this keeps just one.
+fn simplified(sketch: Sketch) -> Sketch {
+  if sketch.slot.unit() is :month { Sketch { ..sketch, more: [] } } else { sketch }
+}
+
+// With only a few periods, the slots that it has may not repeat at all.
 test "a simple series of five periods or more never gets a longer code than its own" (
   era: Era,
   sketch: Sketch,
 ) {
-  more = if sketch.slot.unit() is :month { List<Slot>() } else { sketch.more }
-  series = Sketch { ..sketch, more }.series(era)
+  series = simplified(sketch).series(era)
   if Window.of(series).periods().size >= 5 {
     expect write(series.days()).text.size <= series.spelling().size
   }
@@ -86,15 +90,10 @@ type PeriodsOff = Int where 1 <= it <= 10
 // Over a few cycles it can be as short to state the breaks, so this takes enough to tell.
 const cycles = 40
 
-test "a rota takes no more than a series for each period of its cycle that has meetings" (
-  sketch: Sketch,
-  on: PeriodsOn,
-  off: PeriodsOff,
-) {
-  more = if sketch.slot.unit() is :month { List<Slot>() } else { sketch.more }
-  drawn = Sketch { ..sketch, more }.series(:present)
-  pattern = Pattern { ..drawn.pattern, interval: on + off }
-  start = pattern.unit.period_of(drawn.first)
+// Checks the code of a rota that begins where `series` does, and has its slots.
+fn expect_rota_found(series: Series, on: PeriodsOn, off: PeriodsOff) {
+  pattern = Pattern { ..series.pattern, interval: on + off }
+  start = pattern.unit.period_of(series.first)
   var days = List<Day>()
   for first in start..start + on {
     last = first + (cycles - 1) * pattern.interval
@@ -102,5 +101,24 @@ test "a rota takes no more than a series for each period of its cycle that has m
     days.append(window.days(pattern.slots))
   }
 
-  expect write(days).text.size < on * (Series { ..drawn, pattern }.spelling().size + 1)
+  expect write(days).text.size < on * (Series { ..series, pattern }.spelling().size + 1)
+}
+
+test "a rota takes no more than a series for each period of its cycle that has meetings" (
+  sketch: Sketch,
+  on: PeriodsOn,
+  off: PeriodsOff,
+) {
+  expect_rota_found(simplified(sketch).series(:present), on, off)
+}
+
+test "so does one whose position some months lack, or whose dates have other positions too" {
+  (slot, on, off) = each(
+    (Slot.last_day, 6, 1),
+    (Slot.last_day, 12, 1),
+    (Slot.day_of_month(29), 14, 2),
+    (Slot.nth_weekday(5, 0), 5, 2),
+  )
+  sketch = Sketch { from: each(0, 31, 425), to: 800, interval: 1, slot, more: [] }
+  expect_rota_found(sketch.series(:present), on, off)
 }
