@@ -42,6 +42,11 @@ test "four weeks on and one off doesn't need exceptions for each week off" {
   expect rewritten(code).size <= code.size
 }
 
+test "a class that meets in four school terms gets a series for each" {
+  code = "20270107-20270320Wrfs,20270408-20270522Wrfs,20270610-20270821Wrfs,20270916-20271204Wrfs"
+  expect rewritten(code) == code
+}
+
 test "any schedule's code is exact, tidy, no longer than the old one, and the same in any order" (
   era: Era,
   sketches: [Sketch; 3],
