@@ -2,7 +2,7 @@ import random
 import ./old_module { OldModule }
 import ./periods { Window }
 import ./samples { Era, Offset, Sketch, dates_in, disturbed, expect_tidy }
-import ./series { Pattern, Series, Slot }
+import ./series { Pattern, Series, Slot, Weekday }
 
 fn rewritten(code: Str) -> Text { write(dates_in(code).days).text }
 
@@ -126,4 +126,27 @@ test "so does one whose position some months lack, or whose dates have other pos
   )
   sketch = Sketch { from: each(0, 31, 425), to: 800, interval: 1, slot, more: [] }
   expect_rota_found(sketch.series(:present), on, off)
+}
+
+type ShortBreak = Int where 1 <= it <= 4
+data Season { on: PeriodsOn, off: ShortBreak }
+
+test "a pattern that stops and starts takes no more than a series for each season" (
+  sketch: Sketch,
+  weekdays: [Weekday; 5],
+  seasons: [Season; 12],
+) {
+  // Few drawn sketches have several weekdays, so a weekly one is always tried too.
+  more = weekdays.map(weekday => Slot.weekday(weekday))
+  weekly = Sketch { ..sketch, slot: more[0], more }
+  drawn = each(simplified(sketch), weekly).series(:present)
+  pattern = Pattern { ..drawn.pattern, interval: 1 }
+  var days = List<Day>(), first = pattern.unit.period_of(drawn.first)
+  for season in seasons {
+    window = Window { unit: pattern.unit, interval: 1, first, last: first + season.on - 1 }
+    days.append(window.days(pattern.slots))
+    first += season.on + season.off
+  }
+
+  expect write(days).text.size < seasons.size * (Series { ..drawn, pattern }.spelling().size + 1)
 }
