@@ -10,30 +10,47 @@ import ./series { Series, Unit }
 // Which intervals are tried.
 type Guess =
   | gaps   // those from each date to the next few
+  | one    // only every day, week or month
   | cycle  // only the length of a rota, if there seems to be one
 
 // One stage of a search: what it counts a date as worth, and the patterns that it may use.
-table Stage    | reward: Reward | guess: Guess | units: [Unit] {
+table Stage       | reward: Reward | guess: Guess | units: [Unit] {
   // Listing a date takes nine characters, but another series can often state it for far less. At a
   // low reward only long, clean series pay. That keeps one sprawling series, full of exceptions,
   // from being chosen over the two that it overlaps.
-  clean        | 3              | :gaps        | [:week, :month, :day]
+  clean           | 3              | :gaps        | [:week, :month, :day]
 
   // Five monthly slots can spell a weekday, so one monthly series can swallow a weekly one.
-  clean_weekly | 3              | :gaps        | [:week, :day]
+  clean_weekly    | 3              | :gaps        | [:week, :day]
+
+  // A meeting with long breaks, as between school terms, takes a series for each season. Each saves
+  // less than one with a longer interval that happens to step over the breaks.
+  weekly_seasons  | date_cost      | :one         | [:week]
+  monthly_seasons | date_cost      | :one         | [:month]
+  daily_seasons   | date_cost      | :one         | [:day]
 
   // A rota takes a series for each period of its cycle that has meetings. Each saves less than one
   // series with all the breaks as exceptions, so they're only chosen when it's out of the running.
-  weekly_rota  | date_cost      | :cycle       | [:week]
-  monthly_rota | date_cost      | :cycle       | [:month]
-  daily_rota   | date_cost      | :cycle       | [:day]
+  weekly_rota     | date_cost      | :cycle       | [:week]
+  monthly_rota    | date_cost      | :cycle       | [:month]
+  daily_rota      | date_cost      | :cycle       | [:day]
 
   // Every search ends with this stage, which takes whatever makes the code shorter.
-  all_that_pay | date_cost      | :gaps        | [:week, :month, :day]
+  all_that_pay    | date_cost      | :gaps        | [:week, :month, :day]
 }
 
 const first_strategy: List<Stage> = [:clean, :all_that_pay]
-const rota_stages: List<Stage> = [:weekly_rota, :monthly_rota, :daily_rota]
+
+// What these stages find only pays as a whole, and replaces more series than a review reconsiders
+// together. So the search is begun again with each of them.
+const fresh_starts: List<Stage> = [
+  :weekly_seasons,
+  :monthly_seasons,
+  :daily_seasons,
+  :weekly_rota,
+  :monthly_rota,
+  :daily_rota,
+]
 
 // No one way to search is best for all dates, so a series is reconsidered in each of these.
 const strategies: List<List<Stage>> = [
@@ -60,16 +77,16 @@ pub fn propose(dates: Dates, effort: Int = default_effort) -> List<Series> {
   chosen = review.settle(chosen)
   if dates.days.size > effort { return chosen }  // There are too many to search again.
 
-  // A rota may have been cut into a series for each cycle, which is too many to reconsider
-  // together. So each kind is tried from the start.
-  for stage in rota_stages {
+  for stage in fresh_starts {
     var fresh = Chart.of(dates)
-    var rota = cover(edit fresh, dates.days, [stage])
-    if rota.is_empty() { continue }
-    rota.append(cover(edit fresh, dates.days, first_strategy))
+    var other = cover(edit fresh, dates.days, [stage])
+
+    // If the stage saves less than a quarter, covering the rest mostly repeats the first search.
+    if 4 * fresh.cost > 3 * date_cost * dates.days.size { continue }
+    other.append(cover(edit fresh, dates.days, first_strategy))
     if fresh.cost < review.chart.cost {
       review.chart = fresh
-      chosen = review.settle(rota)
+      chosen = review.settle(other)
     }
   }
 
@@ -182,6 +199,7 @@ fn choose_round(edit chart: Chart, days: [Day], stage: Stage) -> List<Series> {
 fn Stage.candidates(self, chart: Chart, open_days: [Day]) -> List<Candidate> {
   match @guess {
     :gaps => discovery.candidates(chart, open_days, @units)
+    :one => discovery.candidates(chart, open_days, @units, only: 1)
     :cycle => @units.flat_map(unit => {
       cycle = discovery.likely_cycle(chart, open_days, unit) else return List<Candidate>()
       discovery.candidates(chart, open_days, [unit], only: cycle)
