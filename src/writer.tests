@@ -47,6 +47,18 @@ test "a class that meets in four school terms gets a series for each" {
   expect rewritten(code) == code
 }
 
+test "a short course that begins or ends partway through a week or a month gets one series" {
+  code = each(
+    "20270227-20270306Wtsu",
+    "20270611-20270621Wmf",
+    "20270106-20270127Wmw!20270118",
+    "20270429-20270503Wmrf",
+    "20270216-20270315W2mt",
+    "20270622-20270818M@4@18@4t",
+  )
+  expect rewritten(code) == code
+}
+
 test "any schedule's code is exact, tidy, no longer than the old one, and the same in any order" (
   era: Era,
   sketches: [Sketch; 3],
