@@ -162,3 +162,20 @@ test "a pattern that stops and starts takes no more than a series for each seaso
 
   expect write(days).text.size < seasons.size * (Series { ..drawn, pattern }.spelling().size + 1)
 }
+
+type CourseDays = Int where 0 <= it <= 42
+
+test "a short weekly course, with a day off or none, never gets a longer code than its own" (
+  era: Era,
+  from: Offset,
+  length: CourseDays,
+  weekdays: [Weekday; 5],
+  day_off: Offset?,
+) {
+  more = weekdays[..each(2..=5)].map(weekday => Slot.weekday(weekday))
+  course =
+    Sketch { from, to: min(from + length, 800), interval: 1, slot: more[0], more }.series(era)
+  days_off: List<Offset> = if day_off is some(offset) { [offset] } else { [] }
+  days = disturbed(era, [course], [], days_off)
+  expect write(days).text.size <= course.spelling().size + "!YYYYMMDD".size * days_off.size
+}
