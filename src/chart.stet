@@ -1,7 +1,7 @@
 // Keeps track of the dates that the search has yet to state, and prices a series against them.
 import ./code { date_cost }
 import ./dates { Dates, Day }
-import ./periods { days_of }
+import ./periods { Period, days_of }
 import ./series { Pattern, Series }
 
 // What the search counts a date as worth, in characters. The most is what it takes to list one.
@@ -30,6 +30,18 @@ pub fn Chart.of(dates: Dates) -> Chart {
 fn Chart.count(self, day: Day) -> u32? { try @counts.get(day - @start) }
 
 pub fn Chart.is_open(self, day: Day) -> Bool { @count(day) == 0 }
+
+pub fn Chart.open_days_in(self, periods: [Period]) -> List<Day> {
+  var days = List<Day>()
+  for period in periods {
+    for number in period.start..period.start + period.length {
+      // The last week runs past the end of the calendar.
+      if Day.of(number) is some(day) and @is_open(day) { days.push(day) }
+    }
+  }
+
+  days
+}
 
 // What it gains a series to meet on a day. One that isn't a date needs an exception.
 pub fn Chart.worth(self, day: Day) -> Int {

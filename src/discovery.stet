@@ -54,8 +54,9 @@ fn promising_windows(chart: Chart, open_days: [Day], unit: Unit, only: Interval?
     number = unit.period_of(days[0])
     busy.push((number, Period.numbered(unit, number) else panic("a date's period exists")))
 
-    // Three dates can pay for a series even if nothing repeats.
-    if days.size >= 3 {
+    // Three dates can pay for a series even if nothing repeats, and one may be in the next period
+    // or the one before.
+    if days.size >= 2 {
       windows.add(Window { unit, interval: only else 1, first: number, last: number })
     }
   }
@@ -119,30 +120,48 @@ fn follow(chart: Chart, slot: Slot, window: Window) -> (Int, Int) {
   (last, window.last)
 }
 
-fn candidates_in(chart: Chart, window: Window, slots: [Slot]) -> List<Candidate> {
-  chosen = paying_slots(chart, window, slots)
-  if chosen.is_empty() { return [] }
+// Over more periods than this, the first and the last hardly affect which slots pay.
+const few_periods = 10
 
+fn candidates_in(chart: Chart, window: Window, slots: [Slot]) -> List<Candidate> {
   // The other slots may begin a period before the one that was followed, or end a period after it.
-  pattern = Pattern { unit: window.unit, interval: window.interval, slots: chosen }
-  chart.best_stretches(pattern, window.widened().days(chosen))
+  wider = window.widened()
+  periods = wider.periods()
+  var choices = List<List<Slot>>()
+  if periods.size <= few_periods {
+    open_days = chart.open_days_in(periods)
+    if chart.reward * open_days.size <= 2 * date_cost { return [] }  // No series is that short.
+
+    // A series that begins or ends partway through a period needs no exceptions for the rest of it.
+    choices.push(paying_slots(periods, slots, day => {
+      if open_days[0] <= day <= open_days[open_days.size - 1] { chart.worth(day) } else { 0 }
+    }))
+  }
+
+  choices.push_unique(paying_slots(window.periods(), slots, day => chart.worth(day)))
+  choices.filter(chosen => not chosen.is_empty()).flat_map(chosen => {
+    pattern = Pattern { unit: window.unit, interval: window.interval, slots: chosen }
+    chart.best_stretches(pattern, wider.days(chosen))
+  })
 }
 
-// Returns the slots that save more than they cost in a window.
-fn paying_slots(chart: Chart, window: Window, slots: [Slot]) -> List<Slot> {
-  periods = window.periods()
+// Returns the slots that save more than they cost in some periods.
+fn paying_slots(periods: [Period], slots: [Slot], worth: fn(Day) -> Int) -> List<Slot> {
   var paying = slots.filter(slot => {
-    periods.sum(period => period.day_at(slot).map(day => chart.worth(day)) else 0) > slot.size()
+    periods.sum(period => period.day_at(slot).map(day => worth(day)) else 0) > slot.size()
   })
 
-  if window.unit is :month and paying.size > 1 { drop_overlapping(chart, periods, edit paying) }
+  if paying.size > 1 and paying[0].unit() is :month {
+    drop_overlapping(periods, edit paying, worth)
+  }
+
   paying
 }
 
 // Two of a month's slots can pick the same day, as the 4th Friday and the last often do. This drops
 // each slot that isn't paid for by the days that it alone picks. It begins with those that need the
 // most exceptions, and among equals, with those that are worth the least.
-fn drop_overlapping(chart: Chart, months: [Period], edit slots: List<Slot>) {
+fn drop_overlapping(months: [Period], edit slots: List<Slot>, worth: fn(Day) -> Int) {
   // For each day of each month, how many of the slots pick it.
   var picks = List.filled(months.size, [u8(0); 31]), order = List<(Int, Int, Int)>()
   for at, slot in slots {
@@ -150,8 +169,8 @@ fn drop_overlapping(chart: Chart, months: [Period], edit slots: List<Slot>) {
     for row, month in months {
       day = month.day_at(slot) else continue
       picks[row][day - month.start] += 1
-      exceptions += Int(chart.worth(day) < 0)
-      gain += chart.worth(day)
+      exceptions += Int(worth(day) < 0)
+      gain += worth(day)
     }
 
     order.push((-exceptions, gain, at))
@@ -162,7 +181,7 @@ fn drop_overlapping(chart: Chart, months: [Period], edit slots: List<Slot>) {
     var gain = -slots[at].size()
     for row, month in months {
       day = month.day_at(slots[at]) else continue
-      if picks[row][day - month.start] == 1 { gain += chart.worth(day) }
+      if picks[row][day - month.start] == 1 { gain += worth(day) }
     }
 
     if gain > 0 {
