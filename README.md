@@ -54,7 +54,8 @@ A code is terms with commas between them. The top of legacy/roomcode.py has the 
   ends on a meeting, and is shorter than a list of the dates that no other term gives. No listed
   date is given by another term, and two dates alone are always listed.
 - `write` and `compare` print that code, only once it has passed the check below, and print nothing
-  to standard output if the list or the code is refused.
+  to standard output if the list or the code is refused. They fail only for a bad line, a failure to
+  read or write, or a failed check, and each of those has the exit code that's given above.
 
 **Checked on every run** of `write` and `compare`: the old reader expands both writers' codes, each
 has to give exactly the dates, and the new one mustn't be longer. Otherwise no code is printed.
@@ -64,8 +65,7 @@ has to give exactly the dates, and the new one mustn't be longer. Otherwise no c
   listed every date would meet all the claims. The code is short, but isn't always the shortest
   possible, most of all where several schedules overlap.
 - The Python module, and the `expand` command.
-- That the input comes from the file that was named, the error messages, and which exit code each
-  failure has.
+- Opening the file that was named, the error messages, and the exit code for a wrong command line.
 
 ## Where things are
 src/writer.stet is the writer. src/search.stet chooses among the series that src/discovery.stet finds

@@ -49,6 +49,10 @@ spec fn is_bad(line: [u8]) -> Bool { line.trim().size > 0 and day_on(line) is no
 
 pub spec fn has_bad_line(input: [u8]) -> Bool { lines_of(input).any(line => is_bad(line)) }
 
+pub spec fn is_first_bad_line(input: [u8], line_number: Int) -> Bool {
+  lines_of(input).find_where(line => is_bad(line)) == line_number - 1
+}
+
 pub spec fn lists(input: [u8], day: Int) -> Bool {
   lines_of(input).any(line => day_on(line) is some(listed) and listed == day)
 }
@@ -64,9 +68,7 @@ pub fn parse_list(input: [u8]) -> List<Day> {
   }
 
   // An error names the first bad line.
-  claim if fails NotADate { line_number } {
-    lines_of(input).find_where(line => is_bad(line)) == line_number - 1
-  }
+  claim if fails NotADate { line_number } { is_first_bad_line(input, line_number) }
 
   var days = List<Day>(), line_number = 0
   for line in (input.strip_prefix(byte_order_mark) else input).split('\n') {

@@ -4,7 +4,7 @@ import io
 import system
 import time
 import ./comparison { Comparison, Mismatch }
-import ./dates { Dates, Day, NotADate, has_bad_line, lists, parse_list }
+import ./dates { Dates, Day, NotADate, has_bad_line, is_first_bad_line, lists, parse_list }
 import ./old_module { BadCode, OldModule }
 import ./writer
 
@@ -30,7 +30,11 @@ fn Source.read(self) -> List<u8> {
 }
 
 fn compare_writers(input: [u8]) -> Comparison {
-  claim if has_bad_line(input) { fails NotADate { .. } }
+  claim (fails NotADate { .. }) == has_bad_line(input)
+  claim if fails NotADate { line_number } { is_first_bad_line(input, line_number) }
+
+  // A good list is only refused if its codes fail the check.
+  claim if fails { has_bad_line(input) or Comparison.of failed _ }
 
   // The new code is the writer's, for the dates on the input's lines.
   claim if succeeds {
@@ -53,6 +57,17 @@ fn compare_writers(input: [u8]) -> Comparison {
 
 // Returns all that the command prints, so that nothing is printed if it fails.
 fn run(command: Command) -> Text {
+  claim before Source.read(source) {
+    match command {
+      :write(named) | :compare(named) | :expand(named) => source == named
+    }
+  }
+
+  // It makes up no failure of its own, and hides none.
+  claim if fails and command is not :expand(_) { Source.read failed _ or compare_writers failed _ }
+  claim if compare_writers failed NotADate { .. } { fails NotADate { .. } }
+  claim if compare_writers failed Mismatch(_) { fails Mismatch(_) }
+  claim if Source.read failed _ { fails io.Error { .. } }
   claim if succeeds and command is not :expand(_) {
     any Source.read(_) returned input {
       any compare_writers(given) returned both {
@@ -92,6 +107,9 @@ fn main() -> u8 {
   claim cli.read<Command> failed _
     or any cli.read<Command>(_, _, _, _, _) returned asked { run(command: asked) called }
   claim if run failed _ { result != 0 }
+  claim if run failed NotADate { .. } or run failed BadCode { .. } { result == 1 }
+  claim if run failed io.Error { .. } or io.write_stdout failed _ { result == 2 }
+  claim if run failed Mismatch(_) { result == 3 }
   claim if run returned _ {
     io.write_stdout.calls.size == 1 and (result == 0) == (io.write_stdout returned _)
   }

@@ -5,6 +5,7 @@ set -eu
 printf '2027-03-01\n2027-01-04\n' > dates
 test "$("$PROGRAM" write dates)" = 20270104,20270301
 test "$("$PROGRAM" write < dates)" = 20270104,20270301
+test "$(echo 2030-01-01 | "$PROGRAM" write dates)" = 20270104,20270301
 
 status=0
 echo tomorrow | "$PROGRAM" write > out 2> err || status=$?
