@@ -23,8 +23,9 @@ Each command reads a file, or standard input if none is named. A list has one YY
 line, from the year 1 to 9999, in any order. The exit code is 1 for a bad date or code, 2 for a wrong
 command line or a failure to read or write, and 3 if the codes fail the check that's described below.
 
-A few years of meetings take under a second. Ten years of dates with no pattern take a few seconds,
-and all 3.6 million dates of the calendar take about two minutes.
+A few years of meetings take a second or less. Ten years of dates with no pattern take a few
+seconds, a few thousand that are scattered over all the centuries take about ten, and all 3.6 million
+dates of the calendar take about two minutes.
 
 ## The code
 A code is terms with commas between them. The top of legacy/roomcode.py has the grammar.
@@ -63,7 +64,7 @@ has to give exactly the dates, and the new one mustn't be longer. Otherwise no c
 **Only tested:**
 - That the search ends without a panic, and that patterns are found and used at all. A writer that
   listed every date would meet all the claims. The code is short, but isn't always the shortest
-  possible, most of all where several schedules overlap.
+  possible, most of all where several schedules overlap, or the weekdays change from term to term.
 - The Python module, and the `expand` command.
 - Opening the file that was named, the error messages, and the exit code for a wrong command line.
 
