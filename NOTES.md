@@ -1,31 +1,34 @@
 # Notes
 
 ## Open questions
-- **Is this the calendar's real notation?** SPEC.md names its parts but gives no grammar, and no
-  Python module came with it. So legacy/roomcode.py was written here, first, and it defines the
-  notation. If a module is already in use, it has to take that file's place, and the writer's
-  spelling has to follow it.
-- **How wide is the field?** SPEC.md doesn't say, so no width is assumed, and a code is
-  printed however long it is. Dates with no pattern can still overflow the field: a hundred of
-  them in three years take about 600 characters. Given a width, such a code could be refused.
-- **Does a code have to be the shortest possible?** SPEC.md only asks that it's no longer than the
-  old writer's, so the search settles for a short one. A timetable whose weekdays change each term
-  can come out nearly a third longer than a series for each term. A wider search would be slower.
+None. The owner has said that legacy/roomcode.py has the calendar's real notation and stays as it
+is, that there's no default width, and that a code needn't be the shortest possible.
 
 ## What must always hold
-1. My code expands to exactly the dates that I gave: no meeting is added, and none is lost.
-2. My code is never longer than the one that the old writer gives for the same dates.
-3. The order in which I list my dates makes no difference to my code.
-4. I'm never given a code until the old reader has expanded it, and the old writer's, to my dates.
-5. A line that isn't a date is never skipped or guessed at: I get an error, and no code.
+1. Each of my dates is in exactly one of my codes, and no other date is in any. The room is never
+   booked twice.
+2. No code is longer than the one that the old writer gives for that code's dates.
+3. Every code fits the width that I gave, and I never get more codes than the old writer needs.
+4. The same dates and width give the same codes, whatever the order of my list.
+5. I'm never given a code until the old reader has expanded every code, old and new, and found that
+   each writer's codes give each of my dates exactly once.
+6. A line that isn't a date is never skipped or guessed at: I get an error, and no code.
 
 ## Other rules
 - A date that's listed twice counts once.
-- A list with no dates has the empty code.
-- In a list, blank lines, spaces around a date and a byte-order mark are ignored.
-- `expand` takes one code, and ignores only the whitespace around it.
+- A list with no dates has the empty code, at any width. No other code is empty.
+- In a list of dates or of codes, blank lines, spaces around a line and a byte-order mark are
+  ignored. An error names the first bad line, and blank lines count toward its number.
 - A code has its series first, by their first dates, and then its single dates, in order.
 - A series that's written begins and ends on a meeting. It's only used if it makes the code shorter:
   it's shorter than a list of the dates that no other term gives. So two dates are always listed.
 - A date is only listed if no series gives it.
 - A pattern needn't be one that anybody meant. Any series that shortens the code may be used.
+- A code that fits the width is the same as with no width. Otherwise the dates are split among
+  codes, which are in the order of their earliest dates, and whose dates may interleave. If the
+  split happens to find one shorter code that fits, that's the only one.
+- No two codes would fit in one field with a comma between them.
+- A series with too many exceptions is cut into shorter series, where that takes fewer codes than
+  listing its dates.
+- Patterns that run side by side stay patterns, in separate codes if need be. A date that series in
+  different codes would share is left out of all but one.
