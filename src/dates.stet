@@ -30,7 +30,7 @@ pub fn Dates.list(self) -> List<Date> {
 }
 
 // Spreadsheets put this at the start of the files that they export.
-const byte_order_mark = "\u{feff}"
+pub const byte_order_mark = "\u{feff}"
 
 pub data NotADate { line_number: Int }
 

@@ -5,7 +5,7 @@ import system
 import time
 import ./comparison { Comparison, Mismatch }
 import ./dates { Dates, Day, NotADate, has_bad_line, is_first_bad_line, lists, parse_list }
-import ./old_module { BadCode, OldModule }
+import ./expansion { NotACode, expand_lines }
 import ./writer
 
 // Writes the room calendar's code for a repeating meeting. Each command reads FILE, or standard
@@ -13,7 +13,7 @@ import ./writer
 type Command =
   | write(Source)    // print the code for a list of dates, one YYYY-MM-DD on each line
   | compare(Source)  // print both writers' codes for a list of dates, with their lengths
-  | expand(Source)   // print the dates that the old reader finds in a code
+  | expand(Source)   // print the dates that the old reader finds in codes, one on each line
 
 data Source { file: cli.File? }
 
@@ -88,10 +88,7 @@ fn run(command: Command) -> Text {
       both = compare_writers(source.read())
       "old {both.old_code.size} {both.old_code}\nnew {both.new_code.size} {both.new_code}\n"
     }
-    :expand(source) => {
-      code = source.read().trim().utf8_lossy()
-      OldModule.expand(code).map(date => "{date}\n").join("")
-    }
+    :expand(source) => expand_lines(source.read()).map(date => "{date}\n").join("")
   }
 }
 
@@ -107,7 +104,7 @@ fn main() -> u8 {
   claim cli.read<Command> failed _
     or any cli.read<Command>(_, _, _, _, _) returned asked { run(command: asked) called }
   claim if run failed _ { result != 0 }
-  claim if run failed NotADate { .. } or run failed BadCode { .. } { result == 1 }
+  claim if run failed NotADate { .. } or run failed NotACode { .. } { result == 1 }
   claim if run failed io.Error { .. } or io.write_stdout failed _ { result == 2 }
   claim if run failed Mismatch(_) { result == 3 }
   claim if run returned _ {
@@ -121,7 +118,8 @@ fn main() -> u8 {
         1,
         "roomcode: line {bad.line_number}: expected a date from 0001-01-01 to 9999-12-31",
       )
-      BadCode(bad) => io.report(1, "roomcode: {system.unquoted_line(bad.reason)}")
+      NotACode(bad) =>
+        io.report(1, "roomcode: line {bad.line_number}: {system.unquoted_line(bad.reason)}")
       io.Error(error) => io.report(2, "roomcode: {error}")
       Mismatch(mismatch) => io.report(3, "roomcode: {mismatch.message}")
     }

@@ -38,7 +38,21 @@ test "expand prints a code's dates" {
 
 test "expand refuses what isn't a code" {
   expect run_on("expand", "20270104,soon\n") == 1 and Stdout.out == ""
-  expect Log.lines == ["roomcode: 'soon' is neither a date nor a series"]
+  expect Log.lines == ["roomcode: line 1: 'soon' is neither a date nor a series"]
+}
+
+test "expand prints the dates of several codes in order, each of them once" {
+  expect run_on("expand", "\u{feff}20270201-20270401M@1\r\n\n  20270125-20270208Wm \n20270104") == 0
+  expect Stdout.out == "2027-01-04\n2027-01-25\n2027-02-01\n2027-02-08\n2027-03-01\n2027-04-01\n"
+}
+
+test "expand prints nothing for no codes" {
+  expect run_on("expand", each("", "\n", "\u{feff} \r\n\t\n")) == 0 and Stdout.out == ""
+}
+
+test "expand names the first bad line, and prints no dates" {
+  expect run_on("expand", "20270104-20270118Wm\n\n20270230\nsoon\n") == 1 and Stdout.out == ""
+  expect Log.lines == ["roomcode: line 3: '20270230' isn't a date"]
 }
 
 test "no dates have the empty code" { expect run_on("write", "\n") == 0 and Stdout.out == "\n" }
