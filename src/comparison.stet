@@ -1,43 +1,69 @@
 // Has the old reader expand both writers' codes. It's the reader that the calendar runs, so it has
 // the last word on what a code means.
 import time { Date }
+import ./field { Width, dates_that_fit }
 import ./old_module { OldModule }
 
-// Two codes that have passed the comparison. Only this module can make one.
-pub type Comparison { pub readonly old_code: Text, pub readonly new_code: Text }
-  claim @new_code.size <= @old_code.size
+// Both writers' codes, which have passed the comparison. Only this module can make one.
+pub type Comparison { pub readonly old_codes: List<Text>, pub readonly new_codes: List<Text> }
+  claim not is_longer(@new_codes, @old_codes) and @new_codes.size <= @old_codes.size
 
 pub table Mismatch | message: LogLine {
   old_code_differs | "the old writer's code doesn't expand to the dates"
   new_code_differs | "the new code doesn't expand to the dates"
   new_code_longer  | "the new code is longer than the old writer's"
+  more_new_codes   | "there are more new codes than the old writer needs"
 }
 
 // `dates` have to be in order, with no repeats, as the old reader gives them.
-pub fn Comparison.of(dates: [Date], new_code: Str) -> Comparison {
+pub fn Comparison.of(dates: [Date], new_codes: [Text], width: Width? = none) -> Comparison {
   claim if succeeds {
-    result.new_code == new_code
-      and (any OldModule.write(given) returned code { given == dates and code == result.old_code })
-      and (any OldModule.expand(code) returned back { code == result.old_code and back == dates })
-      and (any OldModule.expand(code) returned back { code == new_code and back == dates })
+    result.new_codes == new_codes
+      and (any old_fields(given, most) returned codes {
+        given == dates and most == width and codes == result.old_codes
+      })
+      and (any read_back(codes) returned back { codes == result.old_codes and back == dates })
+      and (any read_back(codes) returned back { codes == new_codes and back == dates })
   }
 
-  // A good code isn't refused.
+  // Good codes aren't refused.
   claim if fails {
-    OldModule.expand failed _
-      or (any OldModule.expand(_) returned back { back != dates })
-      or (any OldModule.write(_) returned code { code.size < new_code.size })
+    read_back failed _
+      or (any read_back(_) returned back { back != dates })
+      or (any old_fields(_, _) returned codes {
+        is_longer(new_codes, codes) or new_codes.size > codes.size
+      })
   }
 
-  old_code = OldModule.write(dates)
-  if not expands_to(old_code, dates) { fail Mismatch.old_code_differs }
-  if not expands_to(new_code, dates) { fail Mismatch.new_code_differs }
-  if new_code.size > old_code.size { fail Mismatch.new_code_longer }
-  Comparison { old_code, new_code }
+  old_codes = old_fields(dates, width)
+  if not expand_to(old_codes, dates) { fail Mismatch.old_code_differs }
+  if not expand_to(new_codes, dates) { fail Mismatch.new_code_differs }
+  if is_longer(new_codes, old_codes) { fail Mismatch.new_code_longer }
+  if new_codes.size > old_codes.size { fail Mismatch.more_new_codes }
+  Comparison { old_codes, new_codes }
 }
 
-// A code that the reader refuses expands to no list at all.
-fn expands_to(code: Str, dates: [Date]) -> Bool {
-  expanded = OldModule.expand(code) catch _ { return false }
+// The old writer lists the dates in order, and fills each field with as many as fit.
+fn old_fields(dates: [Date], width: Width?) -> List<Text> {
+  if width is some(most) and not dates.is_empty() {
+    dates.chunks(dates_that_fit(most)).map(chunk => OldModule.write(chunk))
+  } else {
+    [OldModule.write(dates)]
+  }
+}
+
+// Codes are measured as if they had commas between them.
+fn is_longer(a: [Text], b: [Text]) -> Bool {
+  a.sum(code => code.size + 1) > b.sum(code => code.size + 1)
+}
+
+// Codes that the reader refuses expand to no list at all.
+fn expand_to(codes: [Text], dates: [Date]) -> Bool {
+  expanded = read_back(codes) catch _ { return false }
   expanded == dates
+}
+
+// Returns the codes' dates in order. One that's in two codes comes twice.
+fn read_back(codes: [Text]) -> List<Date> {
+  codes.flat_map(code => OldModule.expand(code)).sorted()
 }

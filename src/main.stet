@@ -39,20 +39,20 @@ fn compare_writers(input: [u8]) -> Comparison {
   // The new code is the writer's, for the dates on the input's lines.
   claim if succeeds {
     any writer.write(listed) returned code {
-      code.text == result.new_code and every day: Day { listed.has(day) == lists(input, day) }
+      result.new_codes == [code.text] and every day: Day { listed.has(day) == lists(input, day) }
     }
   }
 
   // The old reader has expanded both codes to those dates.
   claim if succeeds {
-    any Comparison.of(dates, _) returned both {
+    any Comparison.of(dates, _, _) returned both {
       both == result
         and every date: time.Date { dates.has(date) == lists(input, time.epoch_day(date)) }
     }
   }
 
   listed = parse_list(input)
-  Comparison.of(Dates.of(listed).list(), writer.write(listed).text)
+  Comparison.of(Dates.of(listed).list(), [writer.write(listed).text])
 }
 
 // Returns all that the command prints, so that nothing is printed if it fails.
@@ -74,19 +74,21 @@ fn run(command: Command) -> Text {
         given == input
           and result
             == if command is :write(_) {
-              "{both.new_code}\n"
+              both.new_codes.map(code => "{code}\n").join("")
             } else {
-              "old {both.old_code.size} {both.old_code}\nnew {both.new_code.size} {both.new_code}\n"
+              both.old_codes.map(code => "old {code.size} {code}\n").join("")
+                + both.new_codes.map(code => "new {code.size} {code}\n").join("")
             }
       }
     }
   }
 
   match command {
-    :write(source) => "{compare_writers(source.read()).new_code}\n"
+    :write(source) => compare_writers(source.read()).new_codes.map(code => "{code}\n").join("")
     :compare(source) => {
       both = compare_writers(source.read())
-      "old {both.old_code.size} {both.old_code}\nnew {both.new_code.size} {both.new_code}\n"
+      both.old_codes.map(code => "old {code.size} {code}\n").join("")
+        + both.new_codes.map(code => "new {code.size} {code}\n").join("")
     }
     :expand(source) => expand_lines(source.read()).map(date => "{date}\n").join("")
   }
