@@ -175,7 +175,7 @@ fn last_offers(offers: [Offer]) -> Map<Day, Size> {
 }
 
 // Unlike `Set.remove_all`, this doesn't visit the days that stay.
-fn remove_each(edit set: Set<Day>, days: [Day]) {
+pub fn remove_each(edit set: Set<Day>, days: [Day]) {
   proved require days.all_distinct(day => day) and days.all(day => set.has(day))
   claim every day: Day { set.has(day) == ((old set).has(day) and not days.has(day)) }
   claim set.size == (old set).size - days.size

@@ -71,3 +71,33 @@ pub fn expect_tidy(code: Str) {
     }
   }
 }
+
+// Checks the rules in NOTES.md about the codes for a width, again by the text and the old module.
+pub fn expect_well_split(codes: [Text], dates: Dates, width: Int) {
+  each_codes_days = codes.map(code => dates_in(code).days)
+  expect each_codes_days.flat_map(days => copy days).sorted() == dates.days
+  expect each_codes_days.map(days => days[0]).is_sorted()
+  for code in codes {
+    expect 0 < code.size <= width and code.size <= OldModule.write(dates_in(code).list()).size
+    expect_tidy(code)
+  }
+
+  if codes.map(code => code.size).sorted() is [shortest, next, ..] {
+    expect shortest + ",".size + next > width
+  }
+
+  var old_fields = 0, room = 0
+  for _ in dates.days {
+    if room >= ",YYYYMMDD".size {
+      room -= ",YYYYMMDD".size
+    } else {
+      old_fields += 1
+      room = width - "YYYYMMDD".size
+    }
+  }
+
+  expect codes.size <= old_fields
+}
+
+// A width that most generated schedules overflow.
+pub type NarrowWidth = Int where 8 <= it <= 120

@@ -1,0 +1,64 @@
+import ./samples {
+  Era, NarrowWidth, Offset, Sketch, dates_in, day_at, disturbed, expect_well_split,
+}
+import ./series { Pattern }
+
+fn texts(dates: Dates, width: Width, drafts: [Draft]) -> List<Text> {
+  split(dates, width, drafts).map(code => code.text)
+}
+
+fn listing(code: Str) -> Draft { Draft { days: dates_in(code).days } }
+
+fn mondays(first: Str, last: Str) -> Draft {
+  pattern = Pattern { unit: :week, interval: 1, slots: [:weekday(0)] }
+  series = Series { first: day_at(first), last: day_at(last), pattern }
+  Draft { days: series.days(), series: [series] }
+}
+
+test "the dates of a draft that doesn't fit are listed" {
+  dates = dates_in("20270104-20270118Wm")
+  drafts = [mondays("2027-01-04", "2027-01-18")]
+  expect texts(dates, 19, drafts) == ["20270104-20270118Wm"]
+  expect texts(dates, 18, drafts) == ["20270104,20270111", "20270118"]
+}
+
+test "a date that two drafts have is left out of the second" {
+  drafts = [listing("20270101,20270118,20270301"), mondays("2027-01-04", "2027-02-01")]
+  expect texts(dates_in("20270101,20270104-20270201Wm,20270301"), 28, drafts)
+    == ["20270101,20270118,20270301", "20270104-20270201Wm!20270118"]
+}
+
+test "two codes that would fit in one field are joined, and lose an exception that's not needed" {
+  dates = dates_in("20270104-20270201Wm")
+  drafts = [listing("20270118"), mondays("2027-01-04", "2027-02-01")]
+  expect texts(dates, 36, drafts) == ["20270104-20270201Wm!20270118", "20270118"]
+  expect texts(dates, 37, drafts) == ["20270104-20270201Wm"]
+}
+
+test "drafts that take more codes than the old writer needs are dropped" {
+  drafts = [listing("20270101,20270102"), listing("20270103,20270104")]
+  expect texts(dates_in("20270101-20270106D"), 26, drafts)
+    == ["20270101,20270102,20270103", "20270104,20270105,20270106"]
+}
+
+data DraftSketch { sketches: [Sketch; 2], added: List<Offset> }
+
+test "whatever is drafted, the codes keep all the rules for a width" (
+  era: Era,
+  sketches: [DraftSketch; 4],
+  dropped: List<Offset>,
+  width: NarrowWidth,
+) {
+  drafts = sketches.map(drawn => {
+    // Few drawn series begin and end on a meeting, so each is cut down to its meetings.
+    series = drawn.sketches.map(sketch => sketch.series(era)).filter_map(whole => {
+      meetings = whole.days()
+      Series { ..whole, first: try meetings.first(), last: try meetings.last() }
+    })
+
+    Draft { days: disturbed(era, series, drawn.added, []), series }
+  })
+
+  dates = Dates.of(disturbed(era, drafts.flat_map(draft => copy draft.series), [], dropped))
+  expect_well_split(texts(dates, width, drafts), dates, width)
+}
