@@ -6,72 +6,85 @@ import time
 import ./comparison { Comparison, Mismatch }
 import ./dates { Dates, Day, NotADate, has_bad_line, is_first_bad_line, lists, parse_list }
 import ./expansion { NotACode, expand_lines }
+import ./field { Width }
 import ./writer
 
 // Writes the room calendar's code for a repeating meeting. Each command reads FILE, or standard
 // input if there's none.
 type Command =
-  | write(Source)    // print the code for a list of dates, one YYYY-MM-DD on each line
-  | compare(Source)  // print both writers' codes for a list of dates, with their lengths
-  | expand(Source)   // print the dates that the old reader finds in codes, one on each line
+  | write(Listing)    // print the code for a list of dates, one YYYY-MM-DD on each line
+  | compare(Listing)  // print both writers' codes for a list of dates, with their lengths
+  | expand(Source)    // print the dates that the old reader finds in codes, one on each line
 
 data Source { file: cli.File? }
 
+data Listing {
+  file: cli.File?,
+  width: Width?,  // split the dates among codes of at most N characters, one on each line
+}
+
 Command is cli.Cli
 Source is cli.Cli { file as "FILE" }
+Listing is cli.Cli { file as "FILE", width as "--width N" }
 
-fn Source.read(self) -> List<u8> {
+fn read_input(file: cli.File?) -> List<u8> {
   claim if succeeds {
     any io.Reader.read_all(_, _) returned all { result == all }
   }
 
-  input = io.reader_or_stdin(@file?.path())
+  input = io.reader_or_stdin(file?.path())
   input.read_all()
 }
 
-fn compare_writers(input: [u8]) -> Comparison {
+fn compare_writers(input: [u8], width: Width?) -> Comparison {
   claim (fails NotADate { .. }) == has_bad_line(input)
   claim if fails NotADate { line_number } { is_first_bad_line(input, line_number) }
 
   // A good list is only refused if its codes fail the check.
   claim if fails { has_bad_line(input) or Comparison.of failed _ }
 
-  // The new code is the writer's, for the dates on the input's lines.
+  // The new codes are the writer's, for this width and the dates on the input's lines.
   claim if succeeds {
-    any writer.write(listed) returned code {
-      result.new_codes == [code.text] and every day: Day { listed.has(day) == lists(input, day) }
+    any writer.write_fields(listed, most) returned codes {
+      most == width
+        and result.new_codes == codes.map(code => code.text)
+        and every day: Day { listed.has(day) == lists(input, day) }
     }
   }
 
-  // The old reader has expanded both codes to those dates.
+  // The old reader has expanded both writers' codes to those dates.
   claim if succeeds {
-    any Comparison.of(dates, _, _) returned both {
+    any Comparison.of(dates, _, most) returned both {
       both == result
+        and most == width
         and every date: time.Date { dates.has(date) == lists(input, time.epoch_day(date)) }
     }
   }
 
   listed = parse_list(input)
-  Comparison.of(Dates.of(listed).list(), [writer.write(listed).text])
+  new_codes = writer.write_fields(listed, width).map(code => code.text)
+  Comparison.of(Dates.of(listed).list(), new_codes, width)
 }
 
 // Returns all that the command prints, so that nothing is printed if it fails.
 fn run(command: Command) -> Text {
-  claim before Source.read(source) {
+  claim before read_input(file) {
     match command {
-      :write(named) | :compare(named) | :expand(named) => source == named
+      :write(listing) | :compare(listing) => file == listing.file
+      :expand(source) => file == source.file
     }
   }
 
   // It makes up no failure of its own, and hides none.
-  claim if fails and command is not :expand(_) { Source.read failed _ or compare_writers failed _ }
+  claim if fails and command is not :expand(_) { read_input failed _ or compare_writers failed _ }
   claim if compare_writers failed NotADate { .. } { fails NotADate { .. } }
   claim if compare_writers failed Mismatch(_) { fails Mismatch(_) }
-  claim if Source.read failed _ { fails io.Error { .. } }
-  claim if succeeds and command is not :expand(_) {
-    any Source.read(_) returned input {
-      any compare_writers(given) returned both {
+  claim if read_input failed _ { fails io.Error { .. } }
+  claim if succeeds and command is :write(listing) | :compare(listing) {
+    any read_input(_) returned input {
+      any compare_writers(given, width) returned both {
         given == input
+          and width == listing.width
           and result
             == if command is :write(_) {
               both.new_codes.map(code => "{code}\n").join("")
@@ -84,13 +97,16 @@ fn run(command: Command) -> Text {
   }
 
   match command {
-    :write(source) => compare_writers(source.read()).new_codes.map(code => "{code}\n").join("")
-    :compare(source) => {
-      both = compare_writers(source.read())
+    :write(listing) => {
+      both = compare_writers(read_input(listing.file), listing.width)
+      both.new_codes.map(code => "{code}\n").join("")
+    }
+    :compare(listing) => {
+      both = compare_writers(read_input(listing.file), listing.width)
       both.old_codes.map(code => "old {code.size} {code}\n").join("")
         + both.new_codes.map(code => "new {code.size} {code}\n").join("")
     }
-    :expand(source) => expand_lines(source.read()).map(date => "{date}\n").join("")
+    :expand(source) => expand_lines(read_input(source.file)).map(date => "{date}\n").join("")
   }
 }
 

@@ -83,3 +83,37 @@ test "compare prints neither code if the last line isn't a date" {
   expect run_on("compare", "{mondays}2027-02-0") == 1 and Stdout.out == ""
   expect Log.lines == ["roomcode: line 5: expected a date from 0001-01-01 to 9999-12-31"]
 }
+
+test "a code that fits the width is printed as it is without one" {
+  list = "2027-01-04\n2027-01-06\n2027-01-11\n2027-01-13\n2027-01-20\n2027-01-25\n2027-01-27\n"
+  expect run_on("write --width {each(29, 1_000_000)}", list) == 0
+  expect Stdout.out == "20270104-20270127Wmw!20270118\n"
+}
+
+test "no dates have the empty code at any width" {
+  (command, output) = each(("write", "\n"), ("compare", "old 0 \nnew 0 \n"))
+  expect run_on("{command} {each("", "--width 8")}", "") == 0 and Stdout.out == output
+}
+
+test "the narrowest field holds one date" {
+  expect run_on("write --width 8", "2027-01-18\n2027-01-04\n2027-01-11\n2027-01-04\n") == 0
+  expect Stdout.out == "20270104\n20270111\n20270118\n"
+}
+
+test "a width that isn't a whole number from 8 to 1000000 is a wrong command line" {
+  width = each("7", "0", "-8", "1000001", "8.0", "1e3", "0x10", "1_000", "wide", "9".repeat(30), "")
+  expect run_on("{each("write", "compare")} --width {width}", mondays) == 2 and Stdout.out == ""
+}
+
+test "expand takes no width" {
+  expect run_on("expand --width 8", "20270104\n") == 2 and Stdout.out == ""
+}
+
+test "no code is printed if the old reader finds the last one's date in another" {
+  // It reads the old writer's two codes, and then the two new ones.
+  answers = ["20270104", "20270111", "20270104,20270111"].map(code => dates_in(code).list())
+  for answer in answers { OldModule.expand.answer_next(answer) }
+
+  expect run_on("{each("write", "compare")} --width 8", "2027-01-04\n2027-01-11\n") == 3
+  expect Stdout.out == "" and Log.lines == ["roomcode: the new code doesn't expand to the dates"]
+}

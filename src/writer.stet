@@ -1,6 +1,8 @@
 // The new writer, which uses no ports.
+import ./booking
 import ./code { Code, listed_size }
 import ./dates { Dates, Day }
+import ./field { Width }
 import ./search
 
 pub fn write(listed: [Day]) -> Code {
@@ -11,6 +13,16 @@ pub fn write(listed: [Day]) -> Code {
 
   dates = Dates.of(listed)
   Code.of(dates, search.propose(dates))
+}
+
+// Returns one code if that fits, or if there's no width, and otherwise one for each field.
+pub fn write_fields(listed: [Day], width: Width?) -> List<Code> {
+  whole = write(listed)
+  if width is some(most) and whole.text.size > most {
+    booking.split(Dates.of(listed), most, [])
+  } else {
+    [whole]
+  }
 }
 
 // Neither the order of the dates nor their repeats make any difference to the code.
