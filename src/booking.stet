@@ -61,13 +61,9 @@ fn join_short_ones(edit bookings: List<Booking>, width: Width) {
     if a.code.text.size + 1 + b.code.text.size > width { return }
 
     // The joined code is written afresh, since one's dates may be the other's exceptions.
-    joined = Booking.of(a.dates.days + b.dates.days, a.series() + b.series())
+    joined = Booking.of(a.dates.days + b.dates.days, a.code.series() + b.code.series())
     if not joined.fits(width) { panic("joining two codes adds no more than a comma") }
     bookings.truncate(bookings.size - 2)
     bookings.push(joined)
   }
-}
-
-fn Booking.series(self) -> List<Series> {
-  @code.terms.filter_map(term => if term is :repeating(series, _) { series } else { none })
 }

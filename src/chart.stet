@@ -74,6 +74,12 @@ pub fn Chart.withdraw(edit self, series: Series) {
   }
 }
 
+// Takes off dates that another code has, so that a series needs an exception to meet on one. `cost`
+// goes on counting them.
+pub fn Chart.remove(edit self, days: [Day]) {
+  for day in days { @counts[day - @start] = none }
+}
+
 // A series, and how many characters it would take off the code, after paying for its exceptions.
 pub data Candidate { series: Series, saving: Int }
 

@@ -60,6 +60,10 @@ pub type Code { pub readonly terms: List<Term> = [], pub readonly text: Text = "
 
 pub spec fn Code.stands_for(self, day: Day) -> Bool { @terms.any(term => term.stands_for(day)) }
 
+pub fn Code.series(self) -> List<Series> {
+  @terms.filter_map(term => if term is :repeating(series, _) { series } else { none })
+}
+
 spec fn Code.term_texts(self) -> [[u8]] {
   if @terms.is_empty() { [] } else { @text.bytes.parts(',') }
 }

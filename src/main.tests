@@ -117,3 +117,17 @@ test "no code is printed if the old reader finds the last one's date in another"
   expect run_on("{each("write", "compare")} --width 8", "2027-01-04\n2027-01-11\n") == 3
   expect Stdout.out == "" and Log.lines == ["roomcode: the new code doesn't expand to the dates"]
 }
+
+test "compare prints a line for each of either writer's codes" {
+  list = "2027-01-04\n2027-01-11\n2027-01-18\n2027-02-01\n2027-02-08\n2027-02-15\n2027-02-22\n"
+  expect run_on("compare --width 19", list) == 0
+  expect Stdout.out == """
+    old 17 20270104,20270111
+    old 17 20270118,20270201
+    old 17 20270208,20270215
+    old 8 20270222
+    new 19 20270104-20270118Wm
+    new 19 20270201-20270222Wm
+
+    """
+}

@@ -3,6 +3,7 @@ import ./booking
 import ./code { Code, listed_size }
 import ./dates { Dates, Day }
 import ./field { Width }
+import ./layout { Layout }
 import ./search
 
 pub fn write(listed: [Day]) -> Code {
@@ -19,7 +20,8 @@ pub fn write(listed: [Day]) -> Code {
 pub fn write_fields(listed: [Day], width: Width?) -> List<Code> {
   whole = write(listed)
   if width is some(most) and whole.text.size > most {
-    booking.split(Dates.of(listed), most, [])
+    dates = Dates.of(listed)
+    booking.split(dates, most, Layout.of(dates, most, whole.series()).drafts)
   } else {
     [whole]
   }

@@ -1,7 +1,9 @@
 import random
 import ./old_module { OldModule }
 import ./periods { Window }
-import ./samples { Era, Offset, Sketch, dates_in, disturbed, expect_tidy }
+import ./samples {
+  Era, NarrowWidth, Offset, Sketch, dates_in, disturbed, expect_tidy, expect_well_split,
+}
 import ./series { Pattern, Series, Slot, Weekday }
 
 fn rewritten(code: Str) -> Text { write(dates_in(code).days).text }
@@ -178,4 +180,54 @@ test "a short weekly course, with a day off or none, never gets a longer code th
   days_off: List<Offset> = if day_off is some(offset) { [offset] } else { [] }
   days = disturbed(era, [course], [], days_off)
   expect write(days).text.size <= course.spelling().size + "!YYYYMMDD".size * days_off.size
+}
+
+// Returns the codes for a code's dates, once it has checked them.
+fn split_up(code: Str, width: Width) -> List<Text> {
+  dates = dates_in(code)
+  texts = write_fields(dates.days, width).map(each => each.text)
+  expect_well_split(texts, dates, width)
+  texts
+}
+
+const working_days = "20270101-20271231Wmtwrf!20270101!20270118!20270215!20270531!20270618!20270705"
+  + "!20270906!20271011!20271111!20271125!20271126!20271224!20271231"
+
+test "a series with too many exceptions is cut into shorter ones" {
+  expect split_up(working_days, 80).size == 2
+}
+
+test "patterns that run side by side stay patterns" {
+  rota = "20270101-20271231D8,20270102-20271231D8,20270103-20271231D8,20270104-20271231D8"
+  expect split_up(rota, 40)
+    == ["20270101-20271227D8,20270102-20271228D8", "20270103-20271229D8,20270104-20271230D8"]
+  expect split_up("20270104-20270414W2mw,20270112-20270422W2tr", 21)
+    == ["20270104-20270414W2mw", "20270112-20270422W2tr"]
+}
+
+test "a date that two codes' series would share is left out of one" {
+  expect split_up("20270901-20280601M@1,20270906-20271227Wm", 28)
+    == ["20270901-20280601M@1", "20270906-20271227Wm!20271101"]
+}
+
+test "any schedule's codes keep the rules for a width, and are the same in any order" (
+  era: Era,
+  sketches: [Sketch; 3],
+  added: List<Offset>,
+  dropped: List<Offset>,
+  width: NarrowWidth,
+  seed: u64,
+) {
+  var days = disturbed(era, sketches.map(sketch => sketch.series(era)), added, dropped)
+  texts = write_fields(days, width).map(code => code.text)
+  whole = write(days).text
+  if whole.size <= width {
+    expect texts == [whole]
+  } else {
+    expect_well_split(texts, Dates.of(days), width)
+  }
+
+  var rng = random.new(seed)
+  rng.shuffle(edit days)
+  expect write_fields(days, width).map(code => code.text) == texts
 }
