@@ -23,6 +23,10 @@ pub fn Dates.between(self, first: Int, last: Int) -> [Day] {
   @days[@days.partition_point(day => day < first)..@days.partition_point(day => day <= last)]
 }
 
+pub fn Dates.spans(self, day: Day) -> Bool {
+  not @days.is_empty() and @days[0] <= day <= @days[@days.size - 1]
+}
+
 pub fn Dates.list(self) -> List<Date> {
   claim result.map(date => time.epoch_day(date)) == @days.map(day => Int(day))
 

@@ -15,6 +15,7 @@ const max_misfits = 30
 pub data Layout {
   drafts: List<Draft>,
   cost: Int,           // the length of all the codes, with a comma after each
+  effort: Int,         // about how many days were looked at
   used: List<Series>,  // those that gave a piece, in the order that they were offered
 }
 
@@ -23,6 +24,7 @@ pub data Layout {
 pub fn Layout.of(dates: Dates, width: Width, order: [Series]) -> Layout {
   var chart = Chart.of(dates), fields = List<Field>(), used = List<Series>()
   var begun = List<Track>(), next = 0  // The track to go on with is last.
+  var effort = (dates.days.last() else 0) - (dates.days.first() else 0)
   while not begun.is_empty() or next < order.size {
     var field = Field(width), misfits = List<Track>()
     while misfits.size < max_misfits and field.room > 2 * date_cost {
@@ -30,6 +32,7 @@ pub fn Layout.of(dates: Dates, width: Width, order: [Series]) -> Layout {
         if next == order.size { break }
         begun.push(Track { series: order[next], days: days_of(order[next]) })
         next += 1
+        effort += begun[0].days.size
       }
 
       var track = begun.remove(begun.size - 1)
@@ -47,7 +50,7 @@ pub fn Layout.of(dates: Dates, width: Width, order: [Series]) -> Layout {
 
   list_in(edit fields, dates.days.filter(day => chart.is_open(day)), width)
   cost = fields.sum(field => width + 1 - field.room)
-  Layout { drafts: fields.map(field => field.draft), cost, used }
+  Layout { drafts: fields.map(field => field.draft), cost, effort, used }
 }
 
 // A series that's being cut into pieces, from its start. The days from `at` on are still to come.

@@ -93,6 +93,15 @@ pub fn propose(dates: Dates, effort: Int = default_effort) -> List<Series> {
   chosen
 }
 
+// Returns the series that any stage would begin by choosing among, with the best first.
+pub fn all_candidates(dates: Dates) -> List<Series> {
+  var chart = Chart.of(dates), found = List<Candidate>()
+  for stage in Stage.all { found.append(stage.candidates(chart, dates.days)) }
+
+  found.sort_with(is_better)
+  Set.of(found.map(candidate => candidate.series)).keys()
+}
+
 // A second look at the chosen series, now that all of them are known. That joins the pieces of one
 // pattern, and trims or drops a series that later ones overlap.
 type Review { dates: read Dates, chart: Chart, effort_left: Int }

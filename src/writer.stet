@@ -1,9 +1,9 @@
 // The new writer, which uses no ports.
+import ./arrangement
 import ./booking
 import ./code { Code, listed_size }
 import ./dates { Dates, Day }
 import ./field { Width }
-import ./layout { Layout }
 import ./search
 
 pub fn write(listed: [Day]) -> Code {
@@ -21,7 +21,7 @@ pub fn write_fields(listed: [Day], width: Width?) -> List<Code> {
   whole = write(listed)
   if width is some(most) and whole.text.size > most {
     dates = Dates.of(listed)
-    booking.split(dates, most, Layout.of(dates, most, whole.series()).drafts)
+    booking.split(dates, most, arrangement.propose(dates, most, whole.series()))
   } else {
     [whole]
   }
