@@ -62,13 +62,18 @@ pub fn Window.periods(self) -> List<Period> {
 pub fn Window.days(self, slots: [Slot]) -> List<Day> {
   var days = List<Day>()
   for period in @periods() {
+    // A bit for each day of the period puts them in order far more quickly than a sort.
+    var picked: u32 = 0
     for slot in slots {
-      if period.day_at(slot) is some(day) { days.push(day) }
+      if period.day_at(slot) is some(day) { picked |= 1 << (day - period.start) }
+    }
+
+    while picked != 0 {
+      days.push(Day(period.start + picked.trailing_zeros()))
+      picked &= picked - 1
     }
   }
 
-  days.sort()
-  days.dedup()
   days
 }
 
