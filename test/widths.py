@@ -1,0 +1,57 @@
+#!/usr/bin/env python3
+"""Runs the built program, $PROGRAM, on years of dates at several widths."""
+
+import datetime
+import os
+import random
+import subprocess
+import sys
+
+sys.dont_write_bytecode = True
+sys.path.insert(0, os.path.join(os.path.dirname(__file__), "..", "legacy"))
+import roomcode
+
+START = datetime.date(2027, 1, 1)
+TEN_YEARS = [START + datetime.timedelta(days) for days in range(3653)]
+
+
+def run(args, text):
+    """Returns the output, and the processor time, which other work on the machine hardly affects."""
+    before = os.times()
+    output = subprocess.run(
+        [os.environ["PROGRAM"], *args], input=text, stdout=subprocess.PIPE, text=True, check=True
+    ).stdout
+    after = os.times()
+    return output, sum(after[2:4]) - sum(before[2:4])
+
+
+def split(dates, width):
+    """Returns the codes, once it has checked the rules in NOTES.md about a width."""
+    text = "".join(f"{date}\n" for date in dates)
+    output, seconds = run(["write", "--width", str(width)], text)
+    assert seconds < 10, (len(dates), width, seconds)
+    assert run(["expand"], output)[0] == text
+
+    codes = output.splitlines()
+    expanded = [roomcode.expand(code) for code in codes]
+    assert sorted(date for some in expanded for date in some) == dates
+    assert expanded == sorted(expanded)
+    sizes = sorted(map(len, codes))
+    assert sizes[-1] <= width
+    assert len(codes) == 1 or sizes[0] + 1 + sizes[1] > width
+    assert len(codes) <= len(range(0, len(dates), (width + 1) // 9))
+    return codes
+
+
+# The share of days that have a meeting. The search is slowest at a little over nine in ten.
+for share, widths in {0.1: [8, 19, 80, 1_000_000], 0.5: [18, 30, 1000], 0.92: [255]}.items():
+    rng = random.Random(1)
+    dates = [date for date in TEN_YEARS if rng.random() < share]
+    for width in widths:
+        split(dates, width)
+
+# A long pattern is still cut or shared out, though the search gets fewer tries.
+weekdays = [date for date in TEN_YEARS if date.weekday() < 5]
+assert len(split(weekdays, 19)) == 5
+holidays = set(weekdays[10::25])
+assert len(split([date for date in weekdays if date not in holidays], 80)) <= len(holidays) // 7 + 1
