@@ -14,16 +14,56 @@ pub type Booking { pub readonly dates: Dates, pub readonly code: Code }
   claim @code.text.size <= listed_size(@dates.days.size)
   claim @code.has_no_idle_term(@dates.days)
 
+pub fn Booking.new(take dates: Dates, take code: Code) -> Booking {
+  proved require every day: Day { code.stands_for(day) == dates.days.has(day) }
+  proved require code.text.size <= listed_size(dates.days.size), code.has_no_idle_term(dates.days)
+
+  Booking { dates, code }
+}
+
 fn Booking.of(days: [Day], proposals: [Series]) -> Booking {
+  claim every day: Day { result.dates.days.has(day) == days.has(day) }
+
   dates = Dates.of(days)
   code = Code.of(dates, proposals)
-  Booking { dates, code }
+  Booking(dates, code)
 }
 
 fn Booking.fits(self, width: Width) -> Bool { @dates.days.size > 0 and @code.text.size <= width }
 
-// Returns the codes in the order of their earliest dates.
-pub fn split(dates: Dates, width: Width, drafts: [Draft]) -> List<Code> {
+spec fn Booking.first_day(self) -> Int { @dates.days.first() else 0 }
+
+pub spec fn times_booked(bookings: [Booking], day: Day) -> Int {
+  bookings.count(booking => booking.code.stands_for(day))
+}
+
+pub spec fn all_fit(bookings: [Booking], width: Int) -> Bool {
+  every booking in bookings {
+    booking.dates.days.size > 0 and 0 < booking.code.text.size <= width
+  }
+}
+
+// Says that no two codes would fit in one field with a comma between them.
+pub spec fn no_two_fit(bookings: [Booking], width: Int) -> Bool {
+  every at, booking in bookings {
+    every earlier in bookings[..at] { earlier.code.text.size + 1 + booking.code.text.size > width }
+  }
+}
+
+pub spec fn are_in_order(bookings: [Booking]) -> Bool {
+  every at, booking in bookings {
+    every earlier in bookings[..at] { earlier.first_day() <= booking.first_day() }
+  }
+}
+
+// Returns the bookings in the order of their earliest dates.
+pub fn split(dates: Dates, width: Width, drafts: [Draft]) -> List<Booking> {
+  claim every day: Day { times_booked(result, day) == Int(dates.days.has(day)) }
+  claim all_fit(result, width)
+  claim result.size <= dates.days.size.ceil_div(dates_that_fit(width))
+  claim no_two_fit(result, width)
+  claim are_in_order(result)
+
   var bookings = from_drafts(dates, width, drafts)
   if bookings.size > dates.days.size.ceil_div(dates_that_fit(width)) {
     bookings = listed(dates.days, width)
@@ -31,13 +71,22 @@ pub fn split(dates: Dates, width: Width, drafts: [Draft]) -> List<Code> {
 
   join_short_ones(edit bookings, width)
   bookings.sort_by(booking => booking.dates.days[0])
-  bookings.map(booking => booking.code)
+  bookings
 }
 
 // Gives each date to the first draft that has it and fits, and lists the dates that are left.
 fn from_drafts(dates: Dates, width: Width, drafts: [Draft]) -> List<Booking> {
+  claim every day: Day { times_booked(result, day) == Int(dates.days.has(day)) }
+  claim all_fit(result, width)
+
   var bookings = List<Booking>(), unbooked = Set.of(dates.days)
   for draft in drafts {
+    invariant every day: Day {
+      times_booked(bookings, day) + Int(unbooked.has(day)) == Int(dates.days.has(day))
+    }
+
+    invariant all_fit(bookings, width)
+
     booking = Booking.of(draft.days.filter(day => unbooked.has(day)), draft.series)
     if booking.fits(width) {
       remove_each(edit unbooked, booking.dates.days)
@@ -49,11 +98,37 @@ fn from_drafts(dates: Dates, width: Width, drafts: [Draft]) -> List<Booking> {
 }
 
 fn listed(days: [Day], width: Width) -> List<Booking> {
-  days.chunks(dates_that_fit(width)).map(chunk => Booking.of(chunk, []))
+  proved require days.strictly_sorted((a, b) => a < b)
+  claim every day: Day { times_booked(result, day) == Int(days.has(day)) }
+  claim all_fit(result, width)
+  claim result.size == days.size.ceil_div(dates_that_fit(width))
+
+  per_field = dates_that_fit(width)
+  var bookings = List<Booking>(), done = 0
+  while done < days.size {
+    invariant 0 <= done <= days.size and bookings.size == done.ceil_div(per_field)
+    invariant done == days.size or done == bookings.size * per_field
+    invariant every day: Day { times_booked(bookings, day) == Int(days[..done].has(day)) }
+    invariant all_fit(bookings, width)
+
+    end = min(done + per_field, days.size)
+    bookings.push(Booking.of(days[done..end], []))
+    done = end
+  }
+
+  bookings
 }
 
 // Joins the two shortest codes, for as long as they'd fit with a comma between them.
 fn join_short_ones(edit bookings: List<Booking>, width: Width) {
+  proved require all_fit(bookings, width), every day: Day { times_booked(bookings, day) <= 1 }
+  claim every day: Day {
+    times_booked(bookings, day) == times_booked(old bookings, day)
+  }
+
+  claim all_fit(bookings, width) and no_two_fit(bookings, width)
+  claim bookings.size <= (old bookings).size
+
   while bookings.size > 1 {
     bookings.sort_by(booking => -booking.code.text.size)
     a = bookings[bookings.size - 1]

@@ -4,7 +4,7 @@ import ./samples {
 import ./series { Pattern }
 
 fn texts(dates: Dates, width: Width, drafts: [Draft]) -> List<Text> {
-  split(dates, width, drafts).map(code => code.text)
+  split(dates, width, drafts).map(booking => booking.code.text)
 }
 
 fn listing(code: Str) -> Draft { Draft { days: dates_in(code).days } }

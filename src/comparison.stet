@@ -6,7 +6,7 @@ import ./old_module { OldModule }
 
 // Both writers' codes, which have passed the comparison. Only this module can make one.
 pub type Comparison { pub readonly old_codes: List<Text>, pub readonly new_codes: List<Text> }
-  claim not is_longer(@new_codes, @old_codes) and @new_codes.size <= @old_codes.size
+  claim total_size(@new_codes) <= total_size(@old_codes) and @new_codes.size <= @old_codes.size
 
 pub table Mismatch | message: LogLine {
   old_code_differs | "the old writer's code doesn't expand to the dates"
@@ -31,7 +31,7 @@ pub fn Comparison.of(dates: [Date], new_codes: [Text], width: Width? = none) -> 
     read_back failed _
       or (any read_back(_) returned back { back != dates })
       or (any old_fields(_, _) returned codes {
-        is_longer(new_codes, codes) or new_codes.size > codes.size
+        total_size(new_codes) > total_size(codes) or new_codes.size > codes.size
       })
   }
 
@@ -45,6 +45,14 @@ pub fn Comparison.of(dates: [Date], new_codes: [Text], width: Width? = none) -> 
 
 // The old writer lists the dates in order, and fills each field with as many as fit.
 fn old_fields(dates: [Date], width: Width?) -> List<Text> {
+  claim OldModule.write.calls.filter_map(call => call.result) == result
+  claim OldModule.write.calls.flat_map(call => call.args.dates) == dates
+  claim if width is some(most) and not dates.is_empty() {
+    result.size == dates.size.ceil_div(dates_that_fit(most))
+  } else {
+    result.size == 1
+  }
+
   if width is some(most) and not dates.is_empty() {
     dates.chunks(dates_that_fit(most)).map(chunk => OldModule.write(chunk))
   } else {
@@ -52,8 +60,12 @@ fn old_fields(dates: [Date], width: Width?) -> List<Text> {
   }
 }
 
-// Codes are measured as if they had commas between them.
+// Codes are measured as if each had a comma after it.
+spec fn total_size(codes: [Text]) -> Int { codes.sum(code => code.size + 1) }
+
 fn is_longer(a: [Text], b: [Text]) -> Bool {
+  claim result == (total_size(a) > total_size(b))
+
   a.sum(code => code.size + 1) > b.sum(code => code.size + 1)
 }
 
@@ -65,5 +77,14 @@ fn expand_to(codes: [Text], dates: [Date]) -> Bool {
 
 // Returns the codes' dates in order. One that's in two codes comes twice.
 fn read_back(codes: [Text]) -> List<Date> {
+  claim fails == (OldModule.expand failed _)
+  claim if succeeds {
+    OldModule.expand.calls.map(call => call.args.code) == codes
+      and is_permutation(
+        result,
+        OldModule.expand.calls.flat_map(call => call.result else List<Date>()),
+      )
+  }
+
   codes.flat_map(code => OldModule.expand(code)).sorted()
 }

@@ -1,8 +1,12 @@
 // The calendar's field, which holds one code.
-import ./code { date_cost }
+import ./code { date_cost, listed_size }
 
 // The most characters that a field holds.
 pub type Width = Int where 8 <= it <= 1_000_000, "has to be from 8 to 1000000"
 
 // How many dates can be listed in some characters. The last one needs no comma.
-pub fn dates_that_fit(width: Width) -> Int { (width + 1) / date_cost }
+pub fn dates_that_fit(width: Width) -> Int {
+  claim result >= 1 and listed_size(result) <= width < listed_size(result + 1)
+
+  (width + 1) / date_cost
+}

@@ -14,6 +14,6 @@ test "the codes are no more, and no longer, than the layout priced them" (
   layout = Layout.of(dates, width, order)
   expect layout.drafts.flat_map(draft => copy draft.days).sorted() == dates.days
 
-  codes = booking.split(dates, width, layout.drafts)
+  codes = booking.split(dates, width, layout.drafts).map(each => each.code)
   expect codes.size <= layout.drafts.size and codes.sum(code => code.text.size + 1) <= layout.cost
 }

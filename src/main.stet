@@ -45,24 +45,25 @@ fn compare_writers(input: [u8], width: Width?) -> Comparison {
 
   // The new codes are the writer's, for this width and the dates on the input's lines.
   claim if succeeds {
-    any writer.write_fields(listed, most) returned codes {
+    any writer.write_fields(listed, most) returned bookings {
       most == width
-        and result.new_codes == codes.map(code => code.text)
+        and result.new_codes == bookings.map(booking => booking.code.text)
         and every day: Day { listed.has(day) == lists(input, day) }
     }
   }
 
-  // The old reader has expanded both writers' codes to those dates.
+  // The old reader has expanded both writers' codes to those dates, each of them once.
   claim if succeeds {
     any Comparison.of(dates, _, most) returned both {
       both == result
         and most == width
+        and dates.map(date => time.epoch_day(date)).strictly_sorted((a, b) => a < b)
         and every date: time.Date { dates.has(date) == lists(input, time.epoch_day(date)) }
     }
   }
 
   listed = parse_list(input)
-  new_codes = writer.write_fields(listed, width).map(code => code.text)
+  new_codes = writer.write_fields(listed, width).map(booking => booking.code.text)
   Comparison.of(Dates.of(listed).list(), new_codes, width)
 }
 

@@ -185,7 +185,7 @@ test "a short weekly course, with a day off or none, never gets a longer code th
 // Returns the codes for a code's dates, once it has checked them.
 fn split_up(code: Str, width: Width) -> List<Text> {
   dates = dates_in(code)
-  texts = write_fields(dates.days, width).map(each => each.text)
+  texts = write_fields(dates.days, width).map(each => each.code.text)
   expect_well_split(texts, dates, width)
   texts
 }
@@ -262,7 +262,7 @@ test "any schedule's codes keep the rules for a width, and are the same in any o
   seed: u64,
 ) {
   var days = disturbed(era, sketches.map(sketch => sketch.series(era)), added, dropped)
-  texts = write_fields(days, width).map(code => code.text)
+  texts = write_fields(days, width).map(each => each.code.text)
   whole = write(days).text
   if whole.size <= width {
     expect texts == [whole]
@@ -272,5 +272,5 @@ test "any schedule's codes keep the rules for a width, and are the same in any o
 
   var rng = random.new(seed)
   rng.shuffle(edit days)
-  expect write_fields(days, width).map(code => code.text) == texts
+  expect write_fields(days, width).map(each => each.code.text) == texts
 }
