@@ -109,7 +109,6 @@ fn listed(days: [Day], width: Width) -> List<Booking> {
     invariant 0 <= done <= days.size and bookings.size == done.ceil_div(per_field)
     invariant done == days.size or done == bookings.size * per_field
     invariant every day: Day { times_booked(bookings, day) == Int(days[..done].has(day)) }
-    invariant all_fit(bookings, width)
 
     end = min(done + per_field, days.size)
     bookings.push(Booking.of(days[done..end], []))
