@@ -18,14 +18,23 @@ main.foreign beside the program.
     $ echo 20270101-20270228M@2t | tmp/main expand
     2027-01-12
     2027-02-09
+    $ printf '2027-%s\n' 01-04 01-11 01-18 02-01 02-08 02-15 02-22 | tmp/main write --width 19
+    20270104-20270118Wm
+    20270201-20270222Wm
 
 Each command reads a file, or standard input if none is named. A list has one YYYY-MM-DD on each
 line, from the year 1 to 9999, in any order. The exit code is 1 for a bad date or code, 2 for a wrong
 command line or a failure to read or write, and 3 if the codes fail the check that's described below.
 
-A few years of meetings take a second or less. Ten years of dates with no pattern take a few
-seconds, a few thousand that are scattered over all the centuries take about ten, and all 3.6 million
-dates of the calendar take about two minutes.
+`write` and `compare` take `--width N`, the most characters that the calendar's field holds, from 8
+to 1000000. If the code doesn't fit, the dates are split among a few codes that do, one on each line,
+in the order of their earliest dates. Enter each as a booking of its own: no date is in two of them.
+`compare` then prints a line for each field that either writer needs. `expand` reads any number of
+codes, one on each line, and prints all their dates in order, each once.
+
+A few years of meetings take about a second. Ten years of dates with no pattern take a few seconds at
+any width, a few thousand that are scattered over all the centuries take about ten, and all 3.6
+million dates of the calendar take one to two minutes.
 
 ## The code
 A code is terms with commas between them. The top of legacy/roomcode.py has the grammar.
@@ -44,27 +53,36 @@ A code is terms with commas between them. The top of legacy/roomcode.py has the 
 - A list is refused exactly when one of its lines is neither blank nor a date, and the line number
   in the failure is that of the first. Otherwise the writer and the check get exactly the dates on
   its lines.
-- The code's text reads back as terms that stand for exactly those dates, with none added or lost,
-  and it can't be read as any other dates. That goes by this program's own statement of the grammar,
-  in src/notation.stet, and of the days that a series meets on, in `Series.meets`. That the old
-  reader takes a code the same way is tested, and checked on every run.
-- The code is never longer than eight digits for each distinct date with commas between them. That
-  the old writer gives that length is tested.
-- Lists with the same dates get the same code, whatever their order and repeats.
-- Series come first, by their first dates, and then single dates, in order. Each series begins and
-  ends on a meeting, and is shorter than a list of the dates that no other term gives. No listed
-  date is given by another term, and two dates alone are always listed.
-- `write` and `compare` print that code, only once it has passed the check below, and print nothing
-  to standard output if the list or the code is refused. They fail only for a bad line, a failure to
+- Each date is in exactly one code, and no other date is in any: a code's text reads back as terms
+  that stand for its own dates, and it can't be read as any others. That goes by this program's own
+  statement of the grammar, in src/notation.stet, and of the days that a series meets on, in
+  `Series.meets`. That the old reader takes a code the same way is tested, and checked on every run.
+- No code is longer than eight digits for each of its dates with commas between them. That the old
+  writer gives that length is tested.
+- Every code fits the width, and there are no more codes than it takes to list the dates with as many
+  in each field as fit.
+- A code that fits the width is the same as with no width. Otherwise the codes are in the order of
+  their earliest dates, none is empty, and no two would fit in one field with a comma between them.
+- Lists with the same dates get the same codes at the same width, whatever their order and repeats.
+- In each code, series come first, by their first dates, and then single dates, in order. Each series
+  begins and ends on a meeting, and is shorter than a list of the dates that no other term gives. No
+  listed date is given by another term, and two dates alone are always listed.
+- `write` and `compare` print those codes, only once they've passed the check below, and print nothing
+  to standard output if the list or the codes are refused. They fail only for a bad line, a failure to
   read or write, or a failed check, and each of those has the exit code that's given above.
 
-**Checked on every run** of `write` and `compare`: the old reader expands both writers' codes, each
-has to give exactly the dates, and the new one mustn't be longer. Otherwise no code is printed.
+**Checked on every run** of `write` and `compare`: the old reader expands every code of both writers,
+each writer's have to give every date exactly once, and the new ones mustn't be more, or longer in
+all. Otherwise no code is printed. When two short codes are joined into one, that's checked to fit
+the width, and the program panics if it doesn't.
 
 **Only tested:**
 - That the search ends without a panic, and that patterns are found and used at all. A writer that
   listed every date would meet all the claims. The code is short, but isn't always the shortest
   possible, most of all where several schedules overlap, or the weekdays change from term to term.
+- That a split cuts a series with too many exceptions, and keeps patterns that run side by side. The
+  codes are few, but aren't always the fewest possible, most of all where several schedules overlap.
+- That each of the old writer's fields has as many dates as fit, and how long a run takes.
 - The Python module, and the `expand` command.
 - Opening the file that was named, the error messages, and the exit code for a wrong command line.
 
@@ -74,3 +92,7 @@ and src/chart.stet prices. src/code.stet makes an exact code of whatever was cho
 any series that doesn't pay, so the search can change without touching a proof. src/notation.stet
 says how a code's text is read, for the claims. src/comparison.stet has the old reader check the
 result.
+
+A code that doesn't fit is split in the same way. src/arrangement.stet tries series in different
+orders, src/layout.stet fills fields with pieces of them, and src/booking.stet makes exact codes of
+whatever was drafted.
