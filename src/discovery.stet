@@ -5,7 +5,9 @@ import ./chart { Candidate, Chart, Run }
 import ./code { date_cost }
 import ./dates { Day }
 import ./periods { Period, Window }
-import ./series { Interval, Ordinal, Pattern, Slot, Unit, Weekday, first_monday, weekday_of }
+import ./series {
+  Interval, Ordinal, Pattern, Series, Slot, Unit, Weekday, first_monday, weekday_of,
+}
 
 // How many later dates each date is paired with, to guess at intervals. A pattern that has more
 // dates than this between its own shows up in a later round, if those belong to patterns too.
@@ -28,6 +30,23 @@ pub fn candidates(
   }
 
   found
+}
+
+// Returns a series for each season of the one position in the month whose seasons save the most in
+// all. `days` have to be in order.
+pub fn seasons_of_best_position(chart: Chart, days: [Day]) -> List<Series> {
+  [first, .., last] = days else return []
+  unit = Unit.month
+  window = Window { unit, interval: 1, first: unit.period_of(first), last: unit.period_of(last) }
+  months = window.periods()
+  choices = month_slots.map(slot => {
+    meetings = months.filter_map(month => month.day_at(slot))
+    chart.best_stretches(Pattern { unit, interval: 1, slots: [slot] }, meetings)
+  })
+
+  best = choices.max_by(seasons => seasons.sum(season => season.saving))
+    else panic("a month has positions")
+  best.map(season => season.series)
 }
 
 // In the order that a code lists them.

@@ -84,13 +84,15 @@ pub fn propose(dates: Dates, effort: Int = default_effort) -> List<Series> {
     // If the stage saves less than a quarter, covering the rest mostly repeats the first search.
     if 4 * fresh.cost > 3 * date_cost * dates.days.size { continue }
     other.append(cover(edit fresh, dates.days, first_strategy))
-    if fresh.cost < review.chart.cost {
-      review.chart = fresh
-      chosen = review.settle(other)
-    }
+    if review.adopt(fresh, other) is some(better) { chosen = better }
   }
 
-  chosen
+  // Every stage takes the best series first. That can be one like M@5w, which steps over the breaks
+  // in M@Lw and spoils its seasons. So a position's seasons are also tried all together.
+  var seasonal = Chart.of(dates)
+  seasons = discovery.seasons_of_best_position(seasonal, dates.days)
+  for series in seasons { seasonal.state(series) }
+  review.adopt(seasonal, seasons) else chosen
 }
 
 // Returns the series that any stage would begin by choosing among, with the best first.
@@ -105,6 +107,13 @@ pub fn all_candidates(dates: Dates) -> List<Series> {
 // A second look at the chosen series, now that all of them are known. That joins the pieces of one
 // pattern, and trims or drops a series that later ones overlap.
 type Review { dates: read Dates, chart: Chart, effort_left: Int }
+
+// Goes on from another search's chart and series, if they make the code shorter.
+fn Review.adopt(edit self, take chart: Chart, take chosen: List<Series>) -> List<Series>? {
+  if chart.cost >= @chart.cost { return none }
+  @chart = chart
+  @settle(chosen)
+}
 
 // Makes passes over the series that the chart states, until one gains nothing.
 fn Review.settle(edit self, take chosen: List<Series>) -> List<Series> {

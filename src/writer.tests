@@ -150,10 +150,12 @@ test "a pattern that stops and starts takes no more than a series for each seaso
   weekdays: [Weekday; 5],
   seasons: [Season; 12],
 ) {
-  // Few drawn sketches have several weekdays, so a weekly one is always tried too.
+  // Few drawn sketches have several weekdays or a month's last days, so those are always tried too.
   more = weekdays.map(weekday => Slot.weekday(weekday))
   weekly = Sketch { ..sketch, slot: more[0], more }
-  drawn = each(simplified(sketch), weekly).series(:present)
+  last = Sketch { ..sketch, slot: :last_weekday(weekdays[0]), more: [] }
+  drawn =
+    each(simplified(sketch), weekly, last, Sketch { ..last, slot: :last_day }).series(:present)
   pattern = Pattern { ..drawn.pattern, interval: 1 }
   var days = List<Day>(), first = pattern.unit.period_of(drawn.first)
   for season in seasons {
@@ -162,15 +164,12 @@ test "a pattern that stops and starts takes no more than a series for each seaso
     first += season.on + season.off
   }
 
-  // A month's last days can take one more series, as the next test shows.
-  most = seasons.size + Int(pattern.slots[0] is :last_day | :last_weekday(_))
-  expect write(days).text.size < most * (Series { ..drawn, pattern }.spelling().size + 1)
+  expect write(days).text.size < seasons.size * (Series { ..drawn, pattern }.spelling().size + 1)
 }
 
-// Many last Wednesdays are fifth ones. Most months have none, so M@5w steps over the breaks, and is
-// chosen before the seasons that it overlaps. A code needn't be the shortest, so that's left as it
-// is.
-test "twelve seasons of last Wednesdays take a character more than a series for each" {
+// Many last Wednesdays are fifth ones. Most months have none, so M@5w steps over the breaks, and
+// saves more than any one of the seasons that it overlaps.
+test "twelve seasons of last Wednesdays take no more than a series for each" {
   seasons: List<Text> = [
     "20270101-20270228",
     "20270601-20270930",
@@ -186,7 +185,17 @@ test "twelve seasons of last Wednesdays take a character more than a series for 
     "20340201-20340630",
   ]
   code = seasons.map(season => "{season}M@Lw").join(",")
-  expect rewritten(code).size == code.size + 1
+  expect rewritten(code).size <= 263
+}
+
+test "nor do seasons that are so short that a series for each saves little" {
+  code = each(
+    "20911031-20911231M@L,20920331-20920531M@L,20920930-20921130M@L",
+    "20700325-20700527M@Lt,20701028-20701230M@Lt,20710428-20710630M@Lt",
+    "20770928-20771128M@28,20780828-20781028M@28,20790328-20790528M@28",
+    "20421015-20421217M@3w,20430415-20430617M@3w,20431118-20440120M@3w",
+  )
+  expect rewritten(code).size <= code.size
 }
 
 type CourseDays = Int where 0 <= it <= 42
