@@ -37,7 +37,8 @@ there's no default width, and that a code needn't be the shortest possible.
 - No two codes would fit in one field with a comma between them, and leave the spare room.
 - Every code leaves the spare room, unless the split that's found has more codes than the old writer
   needs at the whole width. Then the codes with at least as many dates as one of its full fields are
-  kept, and the other dates are listed at the whole width. A code with a series always leaves the room.
+  kept. The other dates are listed in order, and the first lists fill their fields, until the rest
+  can leave the room. A code with a series always leaves it.
 - `--spare 0` without `--width` is a wrong command line, like any other spare.
 - A series with too many exceptions is cut into shorter series, where that takes fewer codes than
   listing its dates.

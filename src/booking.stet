@@ -2,7 +2,7 @@
 // is booked once, in no more codes than the old writer needs, however bad the drafts are.
 import ./code { Code, listed_size, remove_each }
 import ./dates { Dates, Day }
-import ./field { Width, dates_that_fit }
+import ./field { Capacity, Width, dates_that_fit }
 import ./series { Series }
 
 // What's proposed for one field: its dates, in any order, and the series to state them with.
@@ -43,6 +43,13 @@ pub spec fn all_fit(bookings: [Booking], width: Int) -> Bool {
   }
 }
 
+// A cancellation shortens a code that only lists dates, so only one with a series needs the room.
+pub spec fn series_leave_room(bookings: [Booking], capacity: Capacity) -> Bool {
+  every booking in bookings {
+    booking.code.text.size + capacity.spare <= capacity.width or booking.code.is_plain_list()
+  }
+}
+
 // Says that no two codes would fit in one field with a comma between them.
 pub spec fn no_two_fit(bookings: [Booking], width: Int) -> Bool {
   every at, booking in bookings {
@@ -69,7 +76,38 @@ pub fn split(dates: Dates, width: Width, drafts: [Draft]) -> List<Booking> {
     bookings = listed(dates.days, width)
   }
 
-  join_short_ones(edit bookings, width)
+  join_short_ones(edit bookings, Capacity { width })
+  bookings.sort_by(booking => booking.dates.days[0])
+  bookings
+}
+
+// Codes that all leave the spare room can be more than the old writer needs, since it leaves none.
+// If so, this lists the dates of the emptier ones again, and fills fields until they're few enough.
+pub fn few_enough(take roomy: List<Booking>, dates: Dates, capacity: Capacity) -> List<Booking> {
+  proved require all_fit(roomy, capacity.usable()),
+    no_two_fit(roomy, capacity.usable()),
+    are_in_order(roomy)
+  proved require every day: Day { times_booked(roomy, day) == Int(dates.days.has(day)) }
+  claim every day: Day { times_booked(result, day) == Int(dates.days.has(day)) }
+  claim all_fit(result, capacity.width) and series_leave_room(result, capacity)
+  claim result.size <= dates.days.size.ceil_div(dates_that_fit(capacity.width))
+  claim no_two_fit(result, capacity.usable())
+  claim are_in_order(result)
+
+  per_field = dates_that_fit(capacity.width)
+  most = dates.days.size.ceil_div(per_field)
+  if roomy.size <= most { return roomy }
+
+  var bookings = List<Booking>(), unbooked = Set.of(dates.days)
+  for booking in roomy {
+    if booking.dates.days.size >= per_field {
+      remove_each(edit unbooked, booking.dates.days)
+      bookings.push(booking)
+    }
+  }
+
+  bookings.append(listed_within(unbooked.keys().sorted(), capacity, most - bookings.size))
+  join_short_ones(edit bookings, capacity)
   bookings.sort_by(booking => booking.dates.days[0])
   bookings
 }
@@ -118,16 +156,38 @@ fn listed(days: [Day], width: Width) -> List<Booking> {
   bookings
 }
 
-// Joins the two shortest codes, for as long as they'd fit with a comma between them.
-fn join_short_ones(edit bookings: List<Booking>, width: Width) {
-  proved require all_fit(bookings, width), every day: Day { times_booked(bookings, day) <= 1 }
+// Lists days in at most `most` codes, of which as few as possible use the spare room.
+fn listed_within(days: [Day], capacity: Capacity, most: Int) -> List<Booking> {
+  proved require days.strictly_sorted((a, b) => a < b)
+  proved require days.size <= most * dates_that_fit(capacity.width)
+  claim every day: Day { times_booked(result, day) == Int(days.has(day)) }
+  claim all_fit(result, capacity.width) and series_leave_room(result, capacity)
+  claim result.size <= most
+
+  var filled = List<Booking>(), done = 0
+  while filled.size + (days.size - done).ceil_div(dates_that_fit(capacity.usable())) > most {
+    end = min(done + dates_that_fit(capacity.width), days.size)
+    filled.push(Booking.of(days[done..end], []))
+    done = end
+  }
+
+  filled + listed(days[done..], capacity.usable())
+}
+
+// Joins the two shortest codes, for as long as they'd leave the spare room with a comma between
+// them.
+fn join_short_ones(edit bookings: List<Booking>, capacity: Capacity) {
+  proved require all_fit(bookings, capacity.width), series_leave_room(bookings, capacity)
+  proved require every day: Day { times_booked(bookings, day) <= 1 }
   claim every day: Day {
     times_booked(bookings, day) == times_booked(old bookings, day)
   }
 
-  claim all_fit(bookings, width) and no_two_fit(bookings, width)
+  claim all_fit(bookings, capacity.width) and series_leave_room(bookings, capacity)
+  claim no_two_fit(bookings, capacity.usable())
   claim bookings.size <= (old bookings).size
 
+  width = capacity.usable()
   while bookings.size > 1 {
     bookings.sort_by(booking => -booking.code.text.size)
     a = bookings[bookings.size - 1]

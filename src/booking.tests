@@ -41,6 +41,34 @@ test "drafts that take more codes than the old writer needs are dropped" {
     == ["20270101,20270102,20270103", "20270104,20270105,20270106"]
 }
 
+fn texts_with_spare(code: Str, width: Width, spare: Size, drafts: [Draft] = []) -> List<Text> {
+  dates = dates_in(code)
+  roomy = split(dates, width - spare, drafts)
+  few_enough(roomy, dates, Capacity { width, spare }).map(booking => booking.code.text)
+}
+
+test "lists leave the spare room, if that takes no more codes than the old writer needs" {
+  expect texts_with_spare("20270101-20270104D", 28, 9) == ["20270101,20270102", "20270103,20270104"]
+}
+
+test "otherwise as few of them as possible use it" {
+  expect texts_with_spare("20270101,20270102", 20, 12) == ["20270101,20270102"]
+  expect texts_with_spare("20270101-20270107D", 28, 9)
+    == ["20270101,20270102,20270103", "20270104,20270105", "20270106,20270107"]
+}
+
+test "a series keeps its code and its room when lists use theirs" {
+  drafts = [mondays("2027-02-01", "2027-02-15")]
+  expect texts_with_spare("20270101-20270103D,20270201-20270215Wm", 28, 9, drafts)
+    == ["20270101,20270102,20270103", "20270201-20270215Wm"]
+}
+
+test "unless it has fewer dates than a full list" {
+  drafts = [mondays("2027-02-01", "2027-02-15")]
+  expect texts_with_spare("20270101,20270201-20270215Wm", 35, 9, drafts)
+    == ["20270101,20270201,20270208,20270215"]
+}
+
 data DraftSketch { sketches: [Sketch; 2], added: List<Offset> }
 
 test "whatever is drafted, the codes keep all the rules for a width" (

@@ -60,6 +60,8 @@ pub type Code { pub readonly terms: List<Term> = [], pub readonly text: Text = "
 
 pub spec fn Code.stands_for(self, day: Day) -> Bool { @terms.any(term => term.stands_for(day)) }
 
+pub spec fn Code.is_plain_list(self) -> Bool { @terms.all(term => term is :single(_)) }
+
 pub fn Code.series(self) -> List<Series> {
   @terms.filter_map(term => if term is :repeating(series, _) { series } else { none })
 }

@@ -4,6 +4,12 @@ import ./code { date_cost, listed_size }
 // The most characters that a field holds.
 pub type Width = Int where 8 <= it <= 1_000_000, "has to be from 8 to 1000000"
 
+// A field's width, and how many of its characters to leave free for later edits.
+pub data Capacity { width: Width, spare: Size = 0 } where spare <= width - 8
+
+// The longest code that leaves the spare room.
+pub fn Capacity.usable(self) -> Width { @width - @spare }
+
 // How many dates can be listed in some characters. The last one needs no comma.
 pub fn dates_that_fit(width: Width) -> Int {
   claim result >= 1 and listed_size(result) <= width < listed_size(result + 1)
