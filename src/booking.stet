@@ -93,6 +93,9 @@ pub fn few_enough(take roomy: List<Booking>, dates: Dates, capacity: Capacity) -
   claim result.size <= dates.days.size.ceil_div(dates_that_fit(capacity.width))
   claim no_two_fit(result, capacity.usable())
   claim are_in_order(result)
+  claim if (old roomy).size <= dates.days.size.ceil_div(dates_that_fit(capacity.width)) {
+    identical(result, old roomy)
+  }
 
   per_field = dates_that_fit(capacity.width)
   most = dates.days.size.ceil_div(per_field)

@@ -6,7 +6,7 @@ import time
 import ./comparison { Comparison, Mismatch }
 import ./dates { Dates, Day, NotADate, has_bad_line, is_first_bad_line, lists, parse_list }
 import ./expansion { NotACode, expand_lines }
-import ./field { Width }
+import ./field { Capacity, Width }
 import ./writer
 
 // Writes the room calendar's code for a repeating meeting. Each command reads FILE, or standard
@@ -27,6 +27,8 @@ Command is cli.Cli
 Source is cli.Cli { file as "FILE" }
 Listing is cli.Cli { file as "FILE", width as "--width N" }
 
+fn Listing.capacity(self) -> Capacity? { Capacity { width: try @width } }
+
 fn read_input(file: cli.File?) -> List<u8> {
   claim if succeeds {
     any io.Reader.read_all(_, _) returned all { result == all }
@@ -36,17 +38,17 @@ fn read_input(file: cli.File?) -> List<u8> {
   input.read_all()
 }
 
-fn compare_writers(input: [u8], width: Width?) -> Comparison {
+fn compare_writers(input: [u8], capacity: Capacity?) -> Comparison {
   claim (fails NotADate { .. }) == has_bad_line(input)
   claim if fails NotADate { line_number } { is_first_bad_line(input, line_number) }
 
   // A good list is only refused if its codes fail the check.
   claim if fails { has_bad_line(input) or Comparison.of failed _ }
 
-  // The new codes are the writer's, for this width and the dates on the input's lines.
+  // The new codes are the writer's, for this width and spare, and the dates on the input's lines.
   claim if succeeds {
-    any writer.write_fields(listed, most) returned bookings {
-      most == width
+    any writer.write_fields(listed, limit) returned bookings {
+      limit == capacity
         and result.new_codes == bookings.map(booking => booking.code.text)
         and every day: Day { listed.has(day) == lists(input, day) }
     }
@@ -56,15 +58,15 @@ fn compare_writers(input: [u8], width: Width?) -> Comparison {
   claim if succeeds {
     any Comparison.of(dates, _, most) returned both {
       both == result
-        and most == width
+        and most == capacity?.width
         and dates.map(date => time.epoch_day(date)).strictly_sorted((a, b) => a < b)
         and every date: time.Date { dates.has(date) == lists(input, time.epoch_day(date)) }
     }
   }
 
   listed = parse_list(input)
-  new_codes = writer.write_fields(listed, width).map(booking => booking.code.text)
-  Comparison.of(Dates.of(listed).list(), new_codes, width)
+  new_codes = writer.write_fields(listed, capacity).map(booking => booking.code.text)
+  Comparison.of(Dates.of(listed).list(), new_codes, capacity?.width)
 }
 
 // Returns all that the command prints, so that nothing is printed if it fails.
@@ -83,9 +85,9 @@ fn run(command: Command) -> Text {
   claim if read_input failed _ { fails io.Error { .. } }
   claim if succeeds and command is :write(listing) | :compare(listing) {
     any read_input(_) returned input {
-      any compare_writers(given, width) returned both {
+      any compare_writers(given, capacity) returned both {
         given == input
-          and width == listing.width
+          and capacity?.width == listing.width
           and result
             == if command is :write(_) {
               both.new_codes.map(code => "{code}\n").join("")
@@ -99,11 +101,11 @@ fn run(command: Command) -> Text {
 
   match command {
     :write(listing) => {
-      both = compare_writers(read_input(listing.file), listing.width)
+      both = compare_writers(read_input(listing.file), listing.capacity())
       both.new_codes.map(code => "{code}\n").join("")
     }
     :compare(listing) => {
-      both = compare_writers(read_input(listing.file), listing.width)
+      both = compare_writers(read_input(listing.file), listing.capacity())
       both.old_codes.map(code => "old {code.size} {code}\n").join("")
         + both.new_codes.map(code => "new {code.size} {code}\n").join("")
     }

@@ -73,17 +73,18 @@ pub fn expect_tidy(code: Str) {
 }
 
 // Checks the rules in NOTES.md about the codes for a width, again by the text and the old module.
-pub fn expect_well_split(codes: [Text], dates: Dates, width: Int) {
+pub fn expect_well_split(codes: [Text], dates: Dates, width: Int, spare: Int = 0) {
   each_codes_days = codes.map(code => dates_in(code).days)
   expect each_codes_days.flat_map(days => copy days).sorted() == dates.days
   expect each_codes_days.map(days => days[0]).is_sorted()
   for code in codes {
     expect 0 < code.size <= width and code.size <= OldModule.write(dates_in(code).list()).size
+    if code.has('-') { expect code.size + spare <= width }
     expect_tidy(code)
   }
 
   if codes.map(code => code.size).sorted() is [shortest, next, ..] {
-    expect shortest + ",".size + next > width
+    expect shortest + ",".size + next + spare > width
   }
 
   var old_fields = 0, room = 0

@@ -1,9 +1,9 @@
 // The new writer, which uses no ports.
 import ./arrangement
-import ./booking { Booking, all_fit, are_in_order, no_two_fit, times_booked }
+import ./booking { Booking, all_fit, are_in_order, no_two_fit, series_leave_room, times_booked }
 import ./code { Code, listed_size }
 import ./dates { Dates, Day }
-import ./field { Width, dates_that_fit }
+import ./field { Capacity, dates_that_fit }
 import ./search
 
 pub fn write(listed: [Day]) -> Code {
@@ -16,34 +16,59 @@ pub fn write(listed: [Day]) -> Code {
   Code.of(dates, search.propose(dates))
 }
 
-// Returns one booking if its code fits, or if there's no width, and otherwise one for each field.
-pub fn write_fields(listed: [Day], width: Width?) -> List<Booking> {
+// Returns one booking if its code leaves the spare room, or if there's no width, and otherwise one
+// for each field.
+pub fn write_fields(listed: [Day], capacity: Capacity?) -> List<Booking> {
   // No meeting is added or lost, and the room is never booked twice.
   claim every day: Day { times_booked(result, day) == Int(listed.has(day)) }
-  claim if width is some(most) {
-    every each in result { each.code.text.size <= most }
+  claim if capacity is some(limit) {
+    every each in result { each.code.text.size <= limit.width }
   }
 
-  // A code that fits is left as it is.
+  claim if capacity is some(limit) { series_leave_room(result, limit) }
+
+  // A cancellation never means entering the booking again.
+  claim if capacity is some(limit) and limit.spare >= 9 {
+    every each in result {
+      every term in each.code.terms {
+        if term is :repeating(_, _) { each.code.text.size + "!YYYYMMDD".size <= limit.width }
+      }
+    }
+  }
+
+  // A code that leaves the room is left as it is.
   claim if write(listed) returns whole {
-    if width is some(most) and whole.text.size > most {
-      all_fit(result, most) and no_two_fit(result, most) and are_in_order(result)
+    if capacity is some(limit) and whole.text.size + limit.spare > limit.width {
+      all_fit(result, limit.width)
+        and no_two_fit(result, limit.width - limit.spare)
+        and are_in_order(result)
     } else {
       result.size == 1 and result[0].code.text == whole.text
     }
   }
 
   // The old writer's fields, which hold as many dates as fit, would be no fewer.
-  claim if width is some(most) and not listed.is_empty() {
-    result.size <= Dates.of(listed).days.size.ceil_div(dates_that_fit(most))
+  claim if capacity is some(limit) and not listed.is_empty() {
+    result.size <= Dates.of(listed).days.size.ceil_div(dates_that_fit(limit.width))
   }
 
   dates = Dates.of(listed)
   whole = write(listed)
-  if width is some(most) and whole.text.size > most {
-    booking.split(dates, most, arrangement.propose(dates, most, whole.series()))
+  if capacity is some(limit) and whole.text.size > limit.usable() {
+    drafts = arrangement.propose(dates, limit.usable(), whole.series())
+    booking.few_enough(booking.split(dates, limit.usable(), drafts), dates, limit)
   } else {
     [Booking(dates, whole)]
+  }
+}
+
+// Spare room gives the codes of a field that's so much narrower, unless they'd be more than the old
+// writer needs. Only then can a code use the room.
+pub proof fn spare_narrows_the_field(listed: [Day], limit: Capacity) {
+  claim if write_fields(listed, limit) returns spared
+      and write_fields(listed, Capacity { width: limit.width - limit.spare }) returns narrow
+      and narrow.size <= Dates.of(listed).days.size.ceil_div(dates_that_fit(limit.width)) {
+    spared.map(each => each.code.text) == narrow.map(each => each.code.text)
   }
 }
 
@@ -55,9 +80,9 @@ pub proof fn order_is_ignored(a: [Day], b: [Day]) {
   same_members_sorted(Dates.of(a).days, Dates.of(b).days, (x, y) => x < y)
 }
 
-pub proof fn order_is_ignored_at_any_width(a: [Day], b: [Day], width: Width?) {
+pub proof fn order_is_ignored_at_any_width(a: [Day], b: [Day], capacity: Capacity?) {
   require every day: Day { a.has(day) == b.has(day) }
-  claim if write_fields(a, width) returns first and write_fields(b, width) returns second {
+  claim if write_fields(a, capacity) returns first and write_fields(b, capacity) returns second {
     first.map(each => each.code.text) == second.map(each => each.code.text)
   }
 

@@ -1,4 +1,5 @@
 import random
+import ./field { Width }
 import ./old_module { OldModule }
 import ./periods { Window }
 import ./samples {
@@ -216,10 +217,10 @@ test "a short weekly course, with a day off or none, never gets a longer code th
 }
 
 // Returns the codes for a code's dates, once it has checked them.
-fn split_up(code: Str, width: Width) -> List<Text> {
+fn split_up(code: Str, width: Width, spare: Size = 0) -> List<Text> {
   dates = dates_in(code)
-  texts = write_fields(dates.days, width).map(each => each.code.text)
-  expect_well_split(texts, dates, width)
+  texts = write_fields(dates.days, Capacity { width, spare }).map(each => each.code.text)
+  expect_well_split(texts, dates, width, spare)
   texts
 }
 
@@ -283,7 +284,7 @@ test "a weekly series takes no more codes than cutting it at each exception that
   series = Sketch { from: 0, to: 800, interval: 1, slot: more[0], more }.series(:present)
   days = disturbed(:present, [series], [], dropped)
   width = series.spelling().size + "!YYYYMMDD".size * per_code
-  expect write_fields(days, width).size <= (dropped.size + 1).ceil_div(per_code + 1)
+  expect write_fields(days, Capacity { width }).size <= (dropped.size + 1).ceil_div(per_code + 1)
 }
 
 test "any schedule's codes keep the rules for a width, and are the same in any order" (
@@ -295,7 +296,7 @@ test "any schedule's codes keep the rules for a width, and are the same in any o
   seed: u64,
 ) {
   var days = disturbed(era, sketches.map(sketch => sketch.series(era)), added, dropped)
-  texts = write_fields(days, width).map(each => each.code.text)
+  texts = write_fields(days, Capacity { width }).map(each => each.code.text)
   whole = write(days).text
   if whole.size <= width {
     expect texts == [whole]
@@ -305,5 +306,42 @@ test "any schedule's codes keep the rules for a width, and are the same in any o
 
   var rng = random.new(seed)
   rng.shuffle(edit days)
-  expect write_fields(days, width).map(each => each.code.text) == texts
+  expect write_fields(days, Capacity { width }).map(each => each.code.text) == texts
+}
+
+test "a series is cut to leave room for a cancellation" {
+  codes = split_up(working_days, 89, spare: 9)
+  expect codes.size == 2 and codes.all(code => code.size <= 80)
+}
+
+test "a short series that can't leave the room is listed, even where the list can't either" {
+  expect split_up("20270104-20270118Wm", 28, spare: 9) == ["20270104-20270118Wm"]
+  expect split_up("20270104-20270118Wm", 27, spare: 9) == ["20270104,20270111,20270118"]
+  expect split_up("20270104-20270118Wm", 25, spare: 9) == ["20270104,20270111", "20270118"]
+}
+
+type SmallSpare = Int where 1 <= it <= 40
+
+test "any schedule's codes keep the rules for a spare, and are the same in any order" (
+  era: Era,
+  sketch: Sketch,
+  added: List<Offset>,
+  dropped: List<Offset>,
+  usable: NarrowWidth,
+  spare: SmallSpare,
+  seed: u64,
+) {
+  var days = disturbed(era, [sketch.series(era)], added, dropped)
+  capacity = Capacity { width: usable + spare, spare }
+  texts = write_fields(days, capacity).map(each => each.code.text)
+  whole = write(days).text
+  if whole.size <= usable {
+    expect texts == [whole]
+  } else {
+    expect_well_split(texts, Dates.of(days), capacity.width, spare)
+  }
+
+  var rng = random.new(seed)
+  rng.shuffle(edit days)
+  expect write_fields(days, capacity).map(each => each.code.text) == texts
 }
