@@ -21,13 +21,24 @@ data Source { file: cli.File? }
 data Listing {
   file: cli.File?,
   width: Width?,  // split the dates among codes of at most N characters, one on each line
+  // leave N characters of the width free, from 0 to the width less 8. A plain list of dates uses
+  // them if there'd be more codes than the old writer's
+  spare: Int?,
 }
+  where spare is none or width is not none, "--spare needs --width",
+    if width is some(most) and spare is some(free) { 0 <= free <= most - 8 },
+    "--spare has to be from 0 to the width less 8"
 
 Command is cli.Cli
 Source is cli.Cli { file as "FILE" }
 Listing is cli.Cli { file as "FILE", width as "--width N" }
 
-fn Listing.capacity(self) -> Capacity? { Capacity { width: try @width } }
+fn Listing.capacity(self) -> Capacity? {
+  claim result?.width == @width
+  claim if result is some(limit) { limit.spare == (@spare else 0) }
+
+  Capacity { width: try @width, spare: @spare else 0 }
+}
 
 fn read_input(file: cli.File?) -> List<u8> {
   claim if succeeds {
@@ -87,7 +98,7 @@ fn run(command: Command) -> Text {
     any read_input(_) returned input {
       any compare_writers(given, capacity) returned both {
         given == input
-          and capacity?.width == listing.width
+          and capacity == listing.capacity()
           and result
             == if command is :write(_) {
               both.new_codes.map(code => "{code}\n").join("")

@@ -118,9 +118,11 @@ test "no code is printed if the old reader finds the last one's date in another"
   expect Stdout.out == "" and Log.lines == ["roomcode: the new code doesn't expand to the dates"]
 }
 
+const mondays_with_a_break =
+  "2027-01-04\n2027-01-11\n2027-01-18\n2027-02-01\n2027-02-08\n2027-02-15\n2027-02-22\n"
+
 test "compare prints a line for each of either writer's codes" {
-  list = "2027-01-04\n2027-01-11\n2027-01-18\n2027-02-01\n2027-02-08\n2027-02-15\n2027-02-22\n"
-  expect run_on("compare --width 19", list) == 0
+  expect run_on("compare --width 19", mondays_with_a_break) == 0
   expect Stdout.out == """
     old 17 20270104,20270111
     old 17 20270118,20270201
@@ -130,4 +132,54 @@ test "compare prints a line for each of either writer's codes" {
     new 19 20270201-20270222Wm
 
     """
+}
+
+test "a code that leaves the spare room is the only one" {
+  (options, code) = each(
+    ("--width 38 --spare 9", "20270104-20270127Wmw!20270118"),
+    ("--width 20 --spare 12", "20270104"),
+    ("--width 1000000 --spare 999992", "20270104"),
+    ("--width 40 --spare 9", ""),
+  )
+  list = dates_in(code).list().map(date => "{date}\n").join("")
+  expect run_on("write {options}", list) == 0 and Stdout.out == "{code}\n"
+}
+
+test "a spare changes the new codes, and not the old writer's" {
+  expect run_on("compare --width 28 --spare 9", mondays_with_a_break) == 0
+  expect Stdout.out == """
+    old 26 20270104,20270111,20270118
+    old 26 20270201,20270208,20270215
+    old 8 20270222
+    new 19 20270104-20270118Wm
+    new 19 20270201-20270222Wm
+
+    """
+}
+
+test "a spare of 0 is the same as none" {
+  expect run_on("write --width 28 {each("", "--spare 0")}", mondays_with_a_break) == 0
+  expect Stdout.out == "20270104-20270222Wm!20270125\n"
+}
+
+test "the spare may come before the width, and the dates in any order" {
+  dates = dates_in("20270104-20270414W2mw,20270112-20270422W2tr").list().reversed()
+  expect run_on("write --spare 18 --width 43", dates.map(date => "{date}\n").join("")) == 0
+  expect Stdout.out == "20270104-20270414W2mw\n20270112-20270422W2tr\n"
+}
+
+test "a spare never takes more codes than the old writer needs" {
+  expect run_on("compare --width 28 --spare 9", "2027-01-04\n2027-03-19\n2027-11-30\n") == 0
+  expect Stdout.out == "old 26 20270104,20270319,20271130\nnew 26 20270104,20270319,20271130\n"
+}
+
+test "a spare that isn't a whole number from 0 to the width less 8 is a wrong command line" {
+  spare = each("13", "20", "-1", "9.0", "1e1", "0x9", "some", "9".repeat(30), "")
+  expect run_on("{each("write", "compare")} --width 20 --spare {spare}", mondays) == 2
+  expect Stdout.out == ""
+}
+
+test "so is a spare without a width" {
+  expect run_on("{each("write", "compare", "expand")} --spare {each(0, 9)}", "") == 2
+  expect Stdout.out == ""
 }

@@ -18,6 +18,11 @@ status=0
 test "$status" = 2
 test ! -s out
 
+for command in write compare; do
+  "$PROGRAM" $command --help > out
+  grep -q -e '--spare N  leave N characters' out
+done
+
 # A code that couldn't be written isn't reported as a success.
 if [ -w /dev/full ]; then
   status=0

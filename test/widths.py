@@ -25,10 +25,11 @@ def run(args, text):
     return output, sum(after[2:4]) - sum(before[2:4])
 
 
-def split(dates, width):
-    """Returns the codes, once it has checked the rules in NOTES.md about a width."""
+def split(dates, width, spare=0):
+    """Returns the codes, once it has checked the rules in NOTES.md about a width and a spare."""
     text = "".join(f"{date}\n" for date in dates)
-    output, seconds = run(["write", "--width", str(width)], text)
+    options = ["--width", str(width)] + (["--spare", str(spare)] if spare else [])
+    output, seconds = run(["write", *options], text)
     assert seconds < 10, (len(dates), width, seconds)
     assert run(["expand"], output)[0] == text
 
@@ -38,7 +39,8 @@ def split(dates, width):
     assert expanded == sorted(expanded)
     sizes = sorted(map(len, codes))
     assert sizes[-1] <= width
-    assert len(codes) == 1 or sizes[0] + 1 + sizes[1] > width
+    assert all(len(code) + spare <= width for code in codes if "-" in code)
+    assert len(codes) == 1 or sizes[0] + 1 + sizes[1] + spare > width
     assert len(codes) <= len(range(0, len(dates), (width + 1) // 9))
     return codes
 
@@ -55,3 +57,18 @@ weekdays = [date for date in TEN_YEARS if date.weekday() < 5]
 assert len(split(weekdays, 19)) == 5
 holidays = set(weekdays[10::25])
 assert len(split([date for date in weekdays if date not in holidays], 80)) <= len(holidays) // 7 + 1
+
+# With 9 to spare, a meeting of any series can be called off. The second list has too little pattern
+# for every code to leave the room.
+rng = random.Random(1)
+working_days = [date for date in weekdays if date not in holidays]
+scattered = [date for date in TEN_YEARS if rng.random() < 0.02]
+for dates, width, all_leave_room in [(working_days, 80, True), (scattered, 28, False)]:
+    codes = split(dates, width, spare=9)
+    assert all(len(code) + 9 <= width for code in codes) == all_leave_room
+    for code in codes:
+        for term in code.split(","):
+            if "-" in term:
+                cancelled = f"{term}!{term[:8]}"
+                assert roomcode.expand(cancelled) == roomcode.expand(term)[1:]
+                assert len(code.replace(term, cancelled)) <= width
