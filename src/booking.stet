@@ -23,6 +23,7 @@ pub fn Booking.new(take dates: Dates, take code: Code) -> Booking {
 
 fn Booking.of(days: [Day], proposals: [Series]) -> Booking {
   claim every day: Day { result.dates.days.has(day) == days.has(day) }
+  claim if proposals.is_empty() { result.code.is_plain_list() }
 
   dates = Dates.of(days)
   code = Code.of(dates, proposals)
@@ -102,7 +103,18 @@ pub fn few_enough(take roomy: List<Booking>, dates: Dates, capacity: Capacity) -
   if roomy.size <= most { return roomy }
 
   var bookings = List<Booking>(), unbooked = Set.of(dates.days)
-  for booking in roomy {
+  for at, booking in roomy {
+    invariant every day: Day {
+      times_booked(bookings, day) + Int(unbooked.has(day)) == Int(dates.days.has(day))
+    }
+
+    invariant every day: Day {
+      times_booked(bookings, day) <= times_booked(roomy[..at], day)
+    }
+
+    invariant all_fit(bookings, capacity.usable())
+    invariant bookings.size * per_field + unbooked.size <= dates.days.size
+
     if booking.dates.days.size >= per_field {
       remove_each(edit unbooked, booking.dates.days)
       bookings.push(booking)
@@ -169,6 +181,11 @@ fn listed_within(days: [Day], capacity: Capacity, most: Int) -> List<Booking> {
 
   var filled = List<Booking>(), done = 0
   while filled.size + (days.size - done).ceil_div(dates_that_fit(capacity.usable())) > most {
+    invariant 0 <= done <= days.size
+    invariant days.size - done <= (most - filled.size) * dates_that_fit(capacity.width)
+    invariant every day: Day { times_booked(filled, day) == Int(days[..done].has(day)) }
+    invariant all_fit(filled, capacity.width) and series_leave_room(filled, capacity)
+
     end = min(done + dates_that_fit(capacity.width), days.size)
     filled.push(Booking.of(days[done..end], []))
     done = end

@@ -94,6 +94,7 @@ pub fn Code.of(dates: Dates, proposals: [Series]) -> Code {
   claim every day: Day { result.stands_for(day) == dates.days.has(day) }
   claim result.text.size <= listed_size(dates.days.size)
   claim result.has_no_idle_term(dates.days)
+  claim if proposals.is_empty() { result.is_plain_list() }
 
   wanted = Set.of(dates.days)
   var code = Code {}, unstated = copy wanted
