@@ -32,6 +32,13 @@ in the order of their earliest dates. Enter each as a booking of its own: no dat
 `compare` then prints a line for each field that either writer needs. `expand` reads any number of
 codes, one on each line, and prints all their dates in order, each once.
 
+Add `--spare N` to `--width` to leave N characters of each field free, from 0 to the width less 8.
+With `--spare 9` there's room to call off a meeting of any one series, by adding an exception such as
+`!20270315`. The old writer's fields stay as they are, and you never get more codes than it needs. So
+where leaving the room would take more, as it often does for dates with no pattern, some codes list
+their dates and use the room. To call off one of those meetings, delete its date. A code with a
+series always leaves the room.
+
 A few years of meetings take about a second. Ten years of dates with no pattern take a few seconds at
 any width, a few thousand that are scattered over all the centuries take about ten, and all 3.6
 million dates of the calendar take one to two minutes.
@@ -61,9 +68,14 @@ A code is terms with commas between them. The top of legacy/roomcode.py has the 
   writer gives that length is tested.
 - Every code fits the width, and there are no more codes than it takes to list the dates with as many
   in each field as fit.
-- A code that fits the width is the same as with no width. Otherwise the codes are in the order of
-  their earliest dates, none is empty, and no two would fit in one field with a comma between them.
-- Lists with the same dates get the same codes at the same width, whatever their order and repeats.
+- Every code with a series leaves the spare room, so with 9 to spare, one more exception fits.
+- With a spare, the codes are those for a field that's so much narrower, and so all leave the room,
+  unless those are more than it takes to list the dates at the whole width.
+- A code that fits the width, less any spare, is the same as with no width. Otherwise the codes are
+  in the order of their earliest dates, none is empty, and no two would fit in one field with a comma
+  between them and leave the spare room.
+- Lists with the same dates get the same codes at the same width and spare, whatever their order and
+  repeats.
 - In each code, series come first, by their first dates, and then single dates, in order. Each series
   begins and ends on a meeting, and is shorter than a list of the dates that no other term gives. No
   listed date is given by another term, and two dates alone are always listed.
@@ -74,7 +86,7 @@ A code is terms with commas between them. The top of legacy/roomcode.py has the 
 **Checked on every run** of `write` and `compare`: the old reader expands every code of both writers,
 each writer's have to give every date exactly once, and the new ones mustn't be more, or longer in
 all. Otherwise no code is printed. When two short codes are joined into one, that's checked to fit
-the width, and the program panics if it doesn't.
+the width less the spare, and the program panics if it doesn't.
 
 **Only tested:**
 - That the search ends without a panic, and that patterns are found and used at all. A writer that
@@ -82,9 +94,13 @@ the width, and the program panics if it doesn't.
   possible, most of all where several schedules overlap, or the weekdays change from term to term.
 - That a split cuts a series with too many exceptions, and keeps patterns that run side by side. The
   codes are few, but aren't always the fewest possible, most of all where several schedules overlap.
+- That a pattern that stops and starts takes no more characters than a series for each season. That's
+  tried for every day, for any weekdays, and for any one position in the month.
+- That where lists have to use the spare room, few of them do, and the fuller series are kept.
 - That each of the old writer's fields has as many dates as fit, and how long a run takes.
 - The Python module, and the `expand` command.
-- Opening the file that was named, the error messages, and the exit code for a wrong command line.
+- Opening the file that was named, the error messages, which command lines are wrong, and the exit
+  code for those.
 
 ## Where things are
 src/writer.stet is the writer. src/search.stet chooses among the series that src/discovery.stet finds

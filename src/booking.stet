@@ -161,6 +161,8 @@ fn listed(days: [Day], width: Width) -> List<Booking> {
   while done < days.size {
     invariant 0 <= done <= days.size and bookings.size == done.ceil_div(per_field)
     invariant done == days.size or done == bookings.size * per_field
+
+    // The days that are done are booked once each, and no others are.
     invariant every day: Day { times_booked(bookings, day) == Int(days[..done].has(day)) }
 
     end = min(done + per_field, days.size)
