@@ -33,9 +33,12 @@ in the order of their earliest dates. Enter each as a booking of its own: no dat
 codes, one on each line, and prints all their dates in order, each once.
 
 Add `--spare N` to `--width` to leave N characters of each field free, from 0 to the width less 8.
-With `--spare 9` there's room to call off a meeting of any one series, by adding an exception such as
-`!20270315`. The old writer's fields stay as they are, and you never get more codes than it needs. So
-where leaving the room would take more, as it often does for dates with no pattern, some codes list
+With `--spare 9` there's room to add an exception, such as `!20270315`, to any one series. That calls
+off the meeting, unless another series in the code gives the same date. Then each of them needs the
+exception, and there may not be room. `expand` shows whether the date has gone.
+
+The old writer's fields stay as they are, and you never get more codes than it needs. So if the split
+that's found to leave the room has more, as it often does for dates with no pattern, some codes list
 their dates and use the room. To call off one of those meetings, delete its date. A code with a
 series always leaves the room.
 
@@ -57,23 +60,22 @@ A code is terms with commas between them. The top of legacy/roomcode.py has the 
 
 ## How sure it is
 **Proved,** for every run that doesn't panic or go on forever:
-- A list is refused exactly when one of its lines is neither blank nor a date, and the line number
-  in the failure is that of the first. Otherwise the writer and the check get exactly the dates on
-  its lines.
-- Each date is in exactly one code, and no other date is in any: a code's text reads back as terms
-  that stand for its own dates, and it can't be read as any others. That goes by this program's own
-  statement of the grammar, in src/notation.stet, and of the days that a series meets on, in
-  `Series.meets`. That the old reader takes a code the same way is tested, and checked on every run.
+- A list with a line that's neither blank nor a date is refused, and the error is for the first such
+  line. From any other list, exactly the dates on its lines are read.
+- Each date is in exactly one code, and no other date is in any. That goes by this program's own
+  account of what a code means, in src/notation.stet and `Series.meets`. That the old reader takes a
+  code the same way is tested, and checked on every run.
 - No code is longer than eight digits for each of its dates with commas between them. That the old
   writer gives that length is tested.
-- Every code fits the width, and there are no more codes than it takes to list the dates with as many
-  in each field as fit.
-- Every code with a series leaves the spare room, so with 9 to spare, one more exception fits.
-- With a spare, the codes are those for a field that's so much narrower, and so all leave the room,
-  unless those are more than it takes to list the dates at the whole width.
-- A code that fits the width, less any spare, is the same as with no width. Otherwise the codes are
-  in the order of their earliest dates, none is empty, and no two would fit in one field with a comma
-  between them and leave the spare room.
+- Every code fits the width. There are no more codes than a plain list of the dates would need, with
+  as many in each field as fit.
+- Every code with a series leaves the spare room, so with 9 to spare, one more exception fits. A date
+  that two of its series share needs two, and those may not fit.
+- A spare gives the codes of a narrower field: `--width 80 --spare 9` gives those of `--width 71`. But
+  if those are more than a plain list needs at the whole width, codes with no series may use the room.
+- If the code that's written with no width fits and leaves any spare room, it's the only code.
+  Otherwise the codes are in the order of their earliest dates, and none is empty. No two of them,
+  joined by a comma, would fit and leave the spare room.
 - Lists with the same dates get the same codes at the same width and spare, whatever their order and
   repeats.
 - In each code, series come first, by their first dates, and then single dates, in order. Each series
@@ -95,12 +97,13 @@ the width less the spare, and the program panics if it doesn't.
 - That a split cuts a series with too many exceptions, and keeps patterns that run side by side. The
   codes are few, but aren't always the fewest possible, most of all where several schedules overlap.
 - That a pattern that stops and starts takes no more characters than a series for each season. That's
-  tried for every day, for any weekdays, and for any one position in the month.
+  tried for every day, for any weekdays, and for any one position in the month. It sometimes fails
+  for several weekdays, or several positions in the month: REVIEWS.md has examples.
 - That where lists have to use the spare room, few of them do, and the fuller series are kept.
 - That each of the old writer's fields has as many dates as fit, and how long a run takes.
 - The Python module, and the `expand` command.
-- Opening the file that was named, the error messages, which command lines are wrong, and the exit
-  code for those.
+- Reading the command line, with its width and spare, and the exit code for a wrong one.
+- Opening the file that was named, and the error messages.
 
 ## Where things are
 src/writer.stet is the writer. src/search.stet chooses among the series that src/discovery.stet finds
