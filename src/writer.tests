@@ -320,6 +320,23 @@ test "a short series that can't leave the room is listed, even where the list ca
   expect split_up("20270104-20270118Wm", 25, spare: 9) == ["20270104,20270111", "20270118"]
 }
 
+const board = "20270112-20291113M@2t!20270810!20271214!20280808!20281212!20290814"
+
+// With no width, these dates get a shorter code, two of whose series give 13 July 2027.
+test "a spare keeps a board's meetings from being given by two series" {
+  expect split_up(board, each(75, 80), spare: 9) == [board]
+}
+
+test "with a spare, a series begins after a date that another gives" {
+  expect split_up("20270901-20280601M@1,20271101-20280228Wm", 49, spare: 9)
+    == ["20270901-20280601M@1,20271108-20280228Wm"]
+}
+
+test "with no spare, a code's series may share a date" {
+  code = "20270901-20280601M@1,20270906-20271227Wm"
+  expect split_up(code, 40, spare: 0) == [code]
+}
+
 type SmallSpare = Int where 1 <= it <= 40
 
 test "any schedule's codes keep the rules for a spare, and are the same in any order" (
