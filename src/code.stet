@@ -60,6 +60,12 @@ pub type Code { pub readonly terms: List<Term> = [], pub readonly text: Text = "
 
 pub spec fn Code.stands_for(self, day: Day) -> Bool { @terms.any(term => term.stands_for(day)) }
 
+pub spec fn Code.times_given(self, day: Day) -> Int { @terms.count(term => term.stands_for(day)) }
+
+pub spec fn Code.shares_no_date(self) -> Bool {
+  every day: Day { @times_given(day) <= 1 }
+}
+
 pub spec fn Code.is_plain_list(self) -> Bool { @terms.all(term => term is :single(_)) }
 
 pub fn Code.series(self) -> List<Series> {

@@ -72,6 +72,11 @@ pub fn expect_tidy(code: Str) {
   }
 }
 
+// Says whether the old reader finds some date in two of a code's terms.
+pub fn gives_a_date_twice(code: Str) -> Bool {
+  code.split(',').list().sum(term => dates_in(term).days.size) > dates_in(code).days.size
+}
+
 // Checks the rules in NOTES.md about the codes for a width, again by the text and the old module.
 pub fn expect_well_split(codes: [Text], dates: Dates, width: Int, spare: Int = 0) {
   each_codes_days = codes.map(code => dates_in(code).days)
@@ -80,6 +85,7 @@ pub fn expect_well_split(codes: [Text], dates: Dates, width: Int, spare: Int = 0
   for code in codes {
     expect 0 < code.size <= width and code.size <= OldModule.write(dates_in(code).list()).size
     if code.has('-') { expect code.size + spare <= width }
+    if spare > 0 { expect not gives_a_date_twice(code) }
     expect_tidy(code)
   }
 

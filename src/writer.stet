@@ -27,6 +27,11 @@ pub fn write_fields(listed: [Day], capacity: Capacity?) -> List<Booking> {
 
   claim if capacity is some(limit) { series_leave_room(result, limit) }
 
+  // With a spare, a meeting that's taken out of one term is gone, since no other term gives it.
+  claim if capacity is some(limit) and limit.spare > 0 {
+    every each in result { each.code.shares_no_date() }
+  }
+
   // A cancellation never means entering the booking again.
   claim if capacity is some(limit) and limit.spare >= 9 {
     every each in result {

@@ -5,7 +5,7 @@ import ./periods { Window }
 import ./samples {
   Era, NarrowWidth, Offset, Sketch, dates_in, disturbed, expect_tidy, expect_well_split,
 }
-import ./series { Pattern, Series, Slot, Weekday }
+import ./series { Pattern, Series, Slot, Weekday, day_spelling }
 
 fn rewritten(code: Str) -> Text { write(dates_in(code).days).text }
 
@@ -335,6 +335,36 @@ test "with a spare, a series begins after a date that another gives" {
 test "with no spare, a code's series may share a date" {
   code = "20270901-20280601M@1,20270906-20271227Wm"
   expect split_up(code, 40, spare: 0) == [code]
+}
+
+// Makes the edit that staff would, to the first term that gives the day.
+fn called_off(code: Str, day: Day) -> Text {
+  var terms = code.split(',').map(term => "{term}")
+  at = terms.find_where(term => dates_in(term).days.has(day)) else panic("a term gives the day")
+  if terms[at].has('-') { terms[at].add("!{day_spelling(day)}") } else { _ = terms.remove(at) }
+  terms.join(",")
+}
+
+type DayInCycle = Int where 2 <= it <= 13
+
+test "with 9 to spare, one edit calls off any meeting and no other, and the code still fits" (
+  era: Era,
+  sketch: Sketch,
+  every_few_days: DayInCycle,
+  dropped: List<Offset>,
+  usable: NarrowWidth,
+) {
+  // Few drawn series have a date in common, so one that runs through all the weekdays is added.
+  crossing = Sketch { from: 0, to: 200, interval: every_few_days, slot: :whole_day, more: [] }
+  beside = Sketch { ..sketch, from: sketch.from % 100, to: 100 + sketch.to % 100 }
+  days = disturbed(era, [crossing.series(era), beside.series(era)], [], dropped)
+  for booking in write_fields(days, Capacity { width: usable + 9, spare: 9 }) {
+    for day in booking.dates.days {
+      edited = called_off(booking.code.text, day)
+      expect dates_in(edited).days == booking.dates.days.filter(other => other != day)
+      expect edited.size <= usable + 9
+    }
+  }
 }
 
 type SmallSpare = Int where 1 <= it <= 40
