@@ -2,12 +2,17 @@
 // plain list and free of idle terms, however bad the proposals are.
 import ./dates { Dates, Day }
 import ./notation
+import ./periods { days_of }
 import ./series { Series, day_spelling }
 
 part proofs/code
 
 // A date takes eight digits and a separator, whether it's listed or is an exception.
 pub const date_cost = 9
+
+// Whether two series of a code may give the same date. If they do, calling off that meeting takes
+// an exception in each.
+pub type Sharing = allowed | forbidden
 
 pub type Term = single(Day) | repeating(Series, exceptions: List<Day>)
 
@@ -96,15 +101,21 @@ pub spec fn Code.has_no_idle_term(self, days: [Day]) -> Bool {
 // The old writer's length: eight digits for each date, with commas between them.
 pub spec fn listed_size(count: Int) -> Int { max(9 * count - 1, 0) }
 
-pub fn Code.of(dates: Dates, proposals: [Series]) -> Code {
+// Where sharing is forbidden, a series has an exception for each date that an earlier one gives.
+pub fn Code.of(dates: Dates, proposals: [Series], sharing: Sharing = :allowed) -> Code {
   claim every day: Day { result.stands_for(day) == dates.days.has(day) }
   claim result.text.size <= listed_size(dates.days.size)
   claim result.has_no_idle_term(dates.days)
   claim if proposals.is_empty() { result.is_plain_list() }
+  claim if sharing is :forbidden { result.shares_no_date() }
 
   wanted = Set.of(dates.days)
   var code = Code {}, unstated = copy wanted
-  offers = usable_offers(proposals, wanted)
+  offers = match sharing {
+    :allowed => usable_offers(proposals, wanted)
+    :forbidden => usable_offers(with_own_ends(proposals, wanted), wanted)
+  }
+
   last_to_meet = last_offers(offers)
   spec var owned: [[Day]] = []
   for at, offer in offers {
@@ -116,8 +127,11 @@ pub fn Code.of(dates: Dates, proposals: [Series]) -> Code {
     invariant code.cost() + date_cost * unstated.size <= date_cost * wanted.size
     invariant code.has_only_series_before(offers[at..])
     invariant code.is_paid_for_by(owned) and are_settled(owned, last_to_meet, at)
+    invariant if sharing is :forbidden { code.shares_no_date() }
 
-    term = offer.term(wanted)
+    available = if sharing is :allowed { wanted } else { unstated }
+    if not is_bounded_by_meetings(offer.series, available) { continue }
+    term = offer.term(available)
     newly_stated = offer.days.filter(day => unstated.has(day))
 
     // A series is paid for only by the days that no other gives. Leaving one out can only add to
@@ -165,6 +179,24 @@ fn usable_offers(proposals: [Series], wanted: Set<Day>) -> List<Offer> {
     .filter(series => is_bounded_by_meetings(series, wanted))
     .sorted_by(series => series.first)
     .map(series => Offer { series, days: series.days() })
+}
+
+// Cuts each series back until it begins and ends on dates that no other meets on. That saves an
+// exception for each shared date that's cut off, and no series needs one for its first or last.
+fn with_own_ends(proposals: [Series], wanted: Set<Day>) -> List<Series> {
+  var series_meeting = Map<Day, Int>(), trimmed = List<Series>()
+  for day in proposals.flat_map(series => days_of(series)) { series_meeting.increment(day) }
+  for series in proposals {
+    var lost = days_of(series)
+    if lost.filter(day => wanted.has(day) and series_meeting.get(day) == 1) is [first, .., last] {
+      trimmed.push(Series { ..series, first, last })
+      lost.retain(day => day < first or day > last)
+    }
+
+    for day in lost { series_meeting.get_or_insert(day, 0) -= 1 }
+  }
+
+  trimmed
 }
 
 fn is_bounded_by_meetings(series: Series, wanted: Set<Day>) -> Bool {
@@ -223,6 +255,10 @@ fn Code.add_singles(edit self, days: [Day]) {
   claim (old self).term_texts().is_prefix_of(@term_texts())
   claim every day: Day {
     @stands_for(day) == ((old self).stands_for(day) or days.has(day))
+  }
+
+  claim every day: Day {
+    @times_given(day) == (old self).times_given(day) + Int(days.has(day))
   }
 
   claim @cost() == (old self).cost() + date_cost * days.size

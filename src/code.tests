@@ -1,5 +1,7 @@
 import ./old_module { OldModule }
-import ./samples { Era, Offset, Sketch, dates_in, day_at, disturbed, expect_tidy }
+import ./samples {
+  Era, Offset, Sketch, dates_in, day_at, disturbed, expect_tidy, gives_a_date_twice,
+}
 import ./series { Pattern, Slot }
 
 fn mondays(first: Str, last: Str) -> Series {
@@ -58,6 +60,31 @@ test "a series that doesn't begin and end on a meeting of its own is left out" {
   expect coded(listed, [proposal]) == listed
 }
 
+fn coded_apart(listed: Str, proposals: [Series]) -> Text {
+  Code.of(dates_in(listed), proposals, :forbidden).text
+}
+
+fn firsts_of_months(first: Str, last: Str) -> Series {
+  pattern = Pattern { unit: :month, interval: 1, slots: [:day_of_month(1)] }
+  Series { first: day_at(first), last: day_at(last), pattern }
+}
+
+test "where sharing is forbidden, the later series has an exception for a shared date" {
+  proposals = [mondays("2027-09-06", "2027-12-27"), firsts_of_months("2027-09-01", "2028-06-01")]
+  expect coded_apart("20270901-20280601M@1,20270906-20271227Wm", proposals)
+    == "20270901-20280601M@1,20270906-20271227Wm!20271101"
+}
+
+test "but a series that begins or ends on the shared date is cut back instead" {
+  autumn = mondays("2027-09-06", "2027-11-01")
+  winter = mondays("2027-11-01", "2028-02-28")
+  firsts = firsts_of_months("2027-10-01", "2028-06-01")
+  expect coded_apart("20271001-20280601M@1,20270906-20271101Wm", [autumn, firsts])
+    == "20270906-20271025Wm,20271001-20280601M@1"
+  expect coded_apart("20271001-20280601M@1,20271101-20280228Wm", [winter, firsts])
+    == "20271001-20280601M@1,20271108-20280228Wm"
+}
+
 test "whatever is proposed, the code is exact, tidy and no longer than the old writer's" (
   era: Era,
   sketches: List<Sketch>,
@@ -73,7 +100,9 @@ test "whatever is proposed, the code is exact, tidy and no longer than the old w
     Series { ..series, first: try meetings.first(), last: try meetings.last() }
   })
 
-  text = Code.of(dates, proposals).text
+  sharing = each(Sharing.all)
+  text = Code.of(dates, proposals, sharing).text
+  if sharing is :forbidden { expect not gives_a_date_twice(text) }
   expect OldModule.expand(text) == dates.list()
   expect text.size <= OldModule.write(dates.list()).size
   expect_tidy(text)
