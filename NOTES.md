@@ -1,13 +1,9 @@
 # Notes
 
 ## Open questions
-May `--spare` take more codes than the old writer needs? Its ticket has every code leave the room, and
-doesn't lift rule 3 below. Some lists can't have both: three unrelated dates fill one of the old
-writer's fields at width 28, and take two codes that leave 9 free. Until the owner says otherwise,
-rule 3 wins there, and codes that only list dates use the room. A cancellation shortens such a code.
-
-The owner has said that legacy/roomcode.py has the calendar's real notation and stays as it is, that
-there's no default width, and that a code needn't be the shortest possible.
+None. The owner has said that legacy/roomcode.py has the calendar's real notation and stays as it is,
+that there's no default width, that a code needn't be the shortest possible, and that a plain list
+may use the spare room, with no warning, where rule 3 below would otherwise be broken.
 
 ## What must always hold
 1. Each of my dates is in exactly one of my codes, and no other date is in any. The room is never
@@ -18,7 +14,8 @@ there's no default width, and that a code needn't be the shortest possible.
 5. I'm never given a code until the old reader has expanded every code, old and new, and found that
    each writer's codes give each of my dates exactly once.
 6. A line that isn't a date is never skipped or guessed at: I get an error, and no code.
-7. With `--spare 9`, I can add an exception to any one series, and its code still fits the field.
+7. With `--spare 9`, I can call off any one meeting by adding one exception or deleting one listed
+   date. Just that date goes, and its code still fits the field.
 
 ## Other rules
 - A date that's listed twice counts once.
@@ -31,9 +28,10 @@ there's no default width, and that a code needn't be the shortest possible.
 - A date is only listed if no series gives it.
 - A pattern needn't be one that anybody meant. Any series that shortens the code may be used.
 - A pattern that stops and starts takes no more characters than a series for each season.
-- A code that fits the width, less any spare, is the same as with no width. Otherwise the dates are
-  split among codes, which are in the order of their earliest dates, and whose dates may interleave.
-  If the split happens to find one shorter code that fits, that's the only one.
+- With a spare above 0, no date is given by two series of a code. With no spare, or 0, it may be.
+- The code that's written with no width is the only one if it fits the width, less any spare, and
+  keeps that rule. Otherwise the dates are split among codes, which are in the order of their earliest
+  dates, and whose dates may interleave. If the split finds one code that will do, that's the only one.
 - No two codes would fit in one field with a comma between them, and leave the spare room.
 - Every code leaves the spare room, unless the split that's found has more codes than the old writer
   needs at the whole width. Then the codes with at least as many dates as one of its full fields are

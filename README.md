@@ -33,9 +33,9 @@ in the order of their earliest dates. Enter each as a booking of its own: no dat
 codes, one on each line, and prints all their dates in order, each once.
 
 Add `--spare N` to `--width` to leave N characters of each field free, from 0 to the width less 8.
-With `--spare 9` there's room to add an exception, such as `!20270315`, to any one series. That calls
-off the meeting, unless another series in the code gives the same date. Then each of them needs the
-exception, and there may not be room. `expand` shows whether the date has gone.
+With `--spare 9` there's room to add an exception, such as `!20270315`, to the series that gives that
+date, and that calls off the meeting. With any spare above 0, no two series of a code give the same
+date. Without one they may, and then each of them needs the exception.
 
 The old writer's fields stay as they are, and you never get more codes than it needs. So if the split
 that's found to leave the room has more, as it often does for dates with no pattern, some codes list
@@ -69,13 +69,13 @@ A code is terms with commas between them. The top of legacy/roomcode.py has the 
   writer gives that length is tested.
 - Every code fits the width. There are no more codes than a plain list of the dates would need, with
   as many in each field as fit.
-- Every code with a series leaves the spare room, so with 9 to spare, one more exception fits. A date
-  that two of its series share needs two, and those may not fit.
-- A spare gives the codes of a narrower field: `--width 80 --spare 9` gives those of `--width 71`. But
-  if those are more than a plain list needs at the whole width, codes with no series may use the room.
-- If the code that's written with no width fits and leaves any spare room, it's the only code.
-  Otherwise the codes are in the order of their earliest dates, and none is empty. No two of them,
-  joined by a comma, would fit and leave the spare room.
+- Every code with a series leaves the spare room, so with 9 to spare, one more exception fits.
+- With a spare above 0, no date is given by two terms of a code.
+- A spare gives the codes of a narrower field: `--width 80 --spare 9` gives those of `--width 71`,
+  unless one of those gives a date twice, or they're more than a plain list needs at the whole width.
+- If the code that's written with no width fits, leaves any spare room, and with a spare gives no date
+  twice, it's the only code. Otherwise the codes are in the order of their earliest dates, and none is
+  empty. No two of them, joined by a comma, would fit and leave the spare room.
 - Lists with the same dates get the same codes at the same width and spare, whatever their order and
   repeats.
 - In each code, series come first, by their first dates, and then single dates, in order. Each series
@@ -99,6 +99,7 @@ the width less the spare, and the program panics if it doesn't.
 - That a pattern that stops and starts takes no more characters than a series for each season. That's
   tried for every day, for any weekdays, and for any one position in the month. It sometimes fails
   for several weekdays, or several positions in the month: REVIEWS.md has examples.
+- That the old reader drops just the one date from a code that's been edited to call it off.
 - That where lists have to use the spare room, few of them do, and the fuller series are kept.
 - That each of the old writer's fields has as many dates as fit, and how long a run takes.
 - The Python module, and the `expand` command.

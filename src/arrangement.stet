@@ -4,6 +4,7 @@
 import random { Rng }
 import ./booking { Draft }
 import ./chart { series_cost }
+import ./code { Sharing }
 import ./dates { Dates }
 import ./field { Width }
 import ./layout { Layout }
@@ -17,18 +18,18 @@ import ./series { Pattern, Series, Slot, weekday_of }
 const max_tries = 2_000
 const max_effort = 10_000_000
 
-// `whole` are the series of the code that didn't fit.
-pub fn propose(dates: Dates, width: Width, whole: [Series]) -> List<Draft> {
+// `whole` are the series of the code that didn't fit, or shared a date.
+pub fn propose(dates: Dates, width: Width, whole: [Series], sharing: Sharing) -> List<Draft> {
   if width < "YYYYMMDD-YYYYMMDDD".size { return [] }  // No series fits.
 
   spares = search.all_candidates(dates).map(series => as_weekly(series))
   longest_first = whole.sorted_by(series => -days_of(series).size)
-  var current = Layout.of(dates, width, narrowed(longest_first + spares, width))
+  var current = Layout.of(dates, width, narrowed(longest_first + spares, width), sharing)
   var best = copy current, effort = 0
   var shuffler = Shuffler { dates, width, whole, spares, rng: random.new(0) }
   for _ in 0..max_tries {
     if effort > max_effort { break }
-    layout = Layout.of(dates, width, shuffler.varied(current.used))
+    layout = Layout.of(dates, width, shuffler.varied(current.used), sharing)
     effort += layout.effort
     if score(layout) < score(best) { best = layout }
 

@@ -1,6 +1,6 @@
 // Splits dates among codes that each fit a field, going by any drafts that are proposed. Each date
 // is booked once, in no more codes than the old writer needs, however bad the drafts are.
-import ./code { Code, listed_size, remove_each }
+import ./code { Code, Sharing, listed_size, remove_each }
 import ./dates { Dates, Day }
 import ./field { Capacity, Width, dates_that_fit }
 import ./series { Series }
@@ -21,13 +21,22 @@ pub fn Booking.new(take dates: Dates, take code: Code) -> Booking {
   Booking { dates, code }
 }
 
-fn Booking.of(days: [Day], proposals: [Series]) -> Booking {
+fn Booking.of(days: [Day], proposals: [Series], sharing: Sharing) -> Booking {
   claim every day: Day { result.dates.days.has(day) == days.has(day) }
   claim if proposals.is_empty() { result.code.is_plain_list() }
+  claim if sharing is :forbidden { result.code.shares_no_date() }
 
   dates = Dates.of(days)
-  code = Code.of(dates, proposals)
+  code = Code.of(dates, proposals, sharing)
   Booking(dates, code)
+}
+
+fn Booking.listing(days: [Day]) -> Booking { Booking.of(days, [], :forbidden) }
+
+pub fn Booking.shares_a_date(self) -> Bool {
+  claim result == not @code.shares_no_date()
+
+  @dates.days.any(day => @code.terms.count(term => term.gives(day)) > 1)
 }
 
 fn Booking.fits(self, width: Width) -> Bool { @dates.days.size > 0 and @code.text.size <= width }
@@ -51,6 +60,10 @@ pub spec fn series_leave_room(bookings: [Booking], capacity: Capacity) -> Bool {
   }
 }
 
+pub spec fn none_shares_a_date(bookings: [Booking]) -> Bool {
+  every booking in bookings { booking.code.shares_no_date() }
+}
+
 // Says that no two codes would fit in one field with a comma between them.
 pub spec fn no_two_fit(bookings: [Booking], width: Int) -> Bool {
   every at, booking in bookings {
@@ -65,19 +78,20 @@ pub spec fn are_in_order(bookings: [Booking]) -> Bool {
 }
 
 // Returns the bookings in the order of their earliest dates.
-pub fn split(dates: Dates, width: Width, drafts: [Draft]) -> List<Booking> {
+pub fn split(dates: Dates, width: Width, drafts: [Draft], sharing: Sharing) -> List<Booking> {
   claim every day: Day { times_booked(result, day) == Int(dates.days.has(day)) }
   claim all_fit(result, width)
   claim result.size <= dates.days.size.ceil_div(dates_that_fit(width))
   claim no_two_fit(result, width)
   claim are_in_order(result)
+  claim if sharing is :forbidden { none_shares_a_date(result) }
 
-  var bookings = from_drafts(dates, width, drafts)
+  var bookings = from_drafts(dates, width, drafts, sharing)
   if bookings.size > dates.days.size.ceil_div(dates_that_fit(width)) {
     bookings = listed(dates.days, width)
   }
 
-  join_short_ones(edit bookings, Capacity { width })
+  join_short_ones(edit bookings, Capacity { width }, sharing)
   bookings.sort_by(booking => booking.dates.days[0])
   bookings
 }
@@ -94,6 +108,7 @@ pub fn few_enough(take roomy: List<Booking>, dates: Dates, capacity: Capacity) -
   claim result.size <= dates.days.size.ceil_div(dates_that_fit(capacity.width))
   claim no_two_fit(result, capacity.usable())
   claim are_in_order(result)
+  claim if capacity.spare > 0 and none_shares_a_date(old roomy) { none_shares_a_date(result) }
   claim if (old roomy).size <= dates.days.size.ceil_div(dates_that_fit(capacity.width)) {
     identical(result, old roomy)
   }
@@ -113,6 +128,7 @@ pub fn few_enough(take roomy: List<Booking>, dates: Dates, capacity: Capacity) -
     }
 
     invariant all_fit(bookings, capacity.usable())
+    invariant if none_shares_a_date(roomy) { none_shares_a_date(bookings) }
     invariant bookings.size * per_field + unbooked.size <= dates.days.size
 
     if booking.dates.days.size >= per_field {
@@ -122,15 +138,16 @@ pub fn few_enough(take roomy: List<Booking>, dates: Dates, capacity: Capacity) -
   }
 
   bookings.append(listed_within(unbooked.keys().sorted(), capacity, most - bookings.size))
-  join_short_ones(edit bookings, capacity)
+  join_short_ones(edit bookings, capacity, capacity.sharing())
   bookings.sort_by(booking => booking.dates.days[0])
   bookings
 }
 
 // Gives each date to the first draft that has it and fits, and lists the dates that are left.
-fn from_drafts(dates: Dates, width: Width, drafts: [Draft]) -> List<Booking> {
+fn from_drafts(dates: Dates, width: Width, drafts: [Draft], sharing: Sharing) -> List<Booking> {
   claim every day: Day { times_booked(result, day) == Int(dates.days.has(day)) }
   claim all_fit(result, width)
+  claim if sharing is :forbidden { none_shares_a_date(result) }
 
   var bookings = List<Booking>(), unbooked = Set.of(dates.days)
   for draft in drafts {
@@ -140,7 +157,7 @@ fn from_drafts(dates: Dates, width: Width, drafts: [Draft]) -> List<Booking> {
 
     invariant all_fit(bookings, width)
 
-    booking = Booking.of(draft.days.filter(day => unbooked.has(day)), draft.series)
+    booking = Booking.of(draft.days.filter(day => unbooked.has(day)), draft.series, sharing)
     if booking.fits(width) {
       remove_each(edit unbooked, booking.dates.days)
       bookings.push(booking)
@@ -153,7 +170,7 @@ fn from_drafts(dates: Dates, width: Width, drafts: [Draft]) -> List<Booking> {
 fn listed(days: [Day], width: Width) -> List<Booking> {
   proved require days.strictly_sorted((a, b) => a < b)
   claim every day: Day { times_booked(result, day) == Int(days.has(day)) }
-  claim all_fit(result, width)
+  claim all_fit(result, width) and none_shares_a_date(result)
   claim result.size == days.size.ceil_div(dates_that_fit(width))
 
   per_field = dates_that_fit(width)
@@ -166,7 +183,7 @@ fn listed(days: [Day], width: Width) -> List<Booking> {
     invariant every day: Day { times_booked(bookings, day) == Int(days[..done].has(day)) }
 
     end = min(done + per_field, days.size)
-    bookings.push(Booking.of(days[done..end], []))
+    bookings.push(Booking.listing(days[done..end]))
     done = end
   }
 
@@ -179,6 +196,7 @@ fn listed_within(days: [Day], capacity: Capacity, most: Int) -> List<Booking> {
   proved require days.size <= most * dates_that_fit(capacity.width)
   claim every day: Day { times_booked(result, day) == Int(days.has(day)) }
   claim all_fit(result, capacity.width) and series_leave_room(result, capacity)
+  claim none_shares_a_date(result)
   claim result.size <= most
 
   var filled = List<Booking>(), done = 0
@@ -189,7 +207,7 @@ fn listed_within(days: [Day], capacity: Capacity, most: Int) -> List<Booking> {
     invariant all_fit(filled, capacity.width) and series_leave_room(filled, capacity)
 
     end = min(done + dates_that_fit(capacity.width), days.size)
-    filled.push(Booking.of(days[done..end], []))
+    filled.push(Booking.listing(days[done..end]))
     done = end
   }
 
@@ -198,7 +216,7 @@ fn listed_within(days: [Day], capacity: Capacity, most: Int) -> List<Booking> {
 
 // Joins the two shortest codes, for as long as they'd leave the spare room with a comma between
 // them.
-fn join_short_ones(edit bookings: List<Booking>, capacity: Capacity) {
+fn join_short_ones(edit bookings: List<Booking>, capacity: Capacity, sharing: Sharing) {
   proved require all_fit(bookings, capacity.width), series_leave_room(bookings, capacity)
   proved require every day: Day { times_booked(bookings, day) <= 1 }
   claim every day: Day {
@@ -208,6 +226,9 @@ fn join_short_ones(edit bookings: List<Booking>, capacity: Capacity) {
   claim all_fit(bookings, capacity.width) and series_leave_room(bookings, capacity)
   claim no_two_fit(bookings, capacity.usable())
   claim bookings.size <= (old bookings).size
+  claim if sharing is :forbidden and none_shares_a_date(old bookings) {
+    none_shares_a_date(bookings)
+  }
 
   width = capacity.usable()
   while bookings.size > 1 {
@@ -217,7 +238,7 @@ fn join_short_ones(edit bookings: List<Booking>, capacity: Capacity) {
     if a.code.text.size + 1 + b.code.text.size > width { return }
 
     // The joined code is written afresh, since one's dates may be the other's exceptions.
-    joined = Booking.of(a.dates.days + b.dates.days, a.code.series() + b.code.series())
+    joined = Booking.of(a.dates.days + b.dates.days, a.code.series() + b.code.series(), sharing)
     if not joined.fits(width) { panic("joining two codes adds no more than a comma") }
     bookings.truncate(bookings.size - 2)
     bookings.push(joined)

@@ -1,10 +1,11 @@
 import ./samples {
   Era, NarrowWidth, Offset, Sketch, dates_in, day_at, disturbed, expect_well_split,
+  gives_a_date_twice,
 }
 import ./series { Pattern }
 
-fn texts(dates: Dates, width: Width, drafts: [Draft]) -> List<Text> {
-  split(dates, width, drafts).map(booking => booking.code.text)
+fn texts(dates: Dates, width: Width, drafts: [Draft], sharing: Sharing = :allowed) -> List<Text> {
+  split(dates, width, drafts, sharing).map(booking => booking.code.text)
 }
 
 fn listing(code: Str) -> Draft { Draft { days: dates_in(code).days } }
@@ -35,6 +36,15 @@ test "two codes that would fit in one field are joined, and lose an exception th
   expect texts(dates, 37, drafts) == ["20270104-20270201Wm"]
 }
 
+test "they keep that exception if sharing is forbidden, and a series gives the date" {
+  pattern = Pattern { unit: :month, interval: 1, slots: [:day_of_month(1)] }
+  firsts = Series { first: day_at("2027-09-01"), last: day_at("2028-06-01"), pattern }
+  drafts = [Draft { days: firsts.days(), series: [firsts] }, mondays("2027-09-06", "2027-12-27")]
+  code = "20270901-20280601M@1,20270906-20271227Wm"
+  expect texts(dates_in(code), 49, drafts, :allowed) == [code]
+  expect texts(dates_in(code), 49, drafts, :forbidden) == ["{code}!20271101"]
+}
+
 test "drafts that take more codes than the old writer needs are dropped" {
   drafts = [listing("20270101,20270102"), listing("20270103,20270104")]
   expect texts(dates_in("20270101-20270106D"), 26, drafts)
@@ -43,7 +53,7 @@ test "drafts that take more codes than the old writer needs are dropped" {
 
 fn texts_with_spare(code: Str, width: Width, spare: Size, drafts: [Draft] = []) -> List<Text> {
   dates = dates_in(code)
-  roomy = split(dates, width - spare, drafts)
+  roomy = split(dates, width - spare, drafts, :forbidden)
   few_enough(roomy, dates, Capacity { width, spare }).map(booking => booking.code.text)
 }
 
@@ -88,5 +98,8 @@ test "whatever is drafted, the codes keep all the rules for a width" (
   })
 
   dates = Dates.of(disturbed(era, drafts.flat_map(draft => copy draft.series), [], dropped))
-  expect_well_split(texts(dates, width, drafts), dates, width)
+  sharing = each(Sharing.all)
+  codes = texts(dates, width, drafts, sharing)
+  expect_well_split(codes, dates, width)
+  if sharing is :forbidden { expect not codes.any(code => gives_a_date_twice(code)) }
 }

@@ -1,5 +1,5 @@
 // Keeps track of the dates that the search has yet to state, and prices a series against them.
-import ./code { date_cost }
+import ./code { Sharing, date_cost }
 import ./dates { Dates, Day }
 import ./periods { Period, days_of }
 import ./series { Pattern, Series }
@@ -12,19 +12,20 @@ pub type Reward = Int where 1 <= it <= date_cost
 pub type Chart {
   start: Int,
   counts: List<u32?>,
+  sharing: Sharing,
   pub readonly cost: Int,  // the length of the code as it stands, and one more comma
   pub reward: Reward = date_cost,
 }
 
-pub fn Chart.of(dates: Dates) -> Chart {
-  start = dates.days.first() else return Chart { start: 0, counts: [], cost: 0 }
+pub fn Chart.of(dates: Dates, sharing: Sharing = :allowed) -> Chart {
+  start = dates.days.first() else return Chart { start: 0, counts: [], sharing, cost: 0 }
   var counts = List<u32?>()
   for day in dates.days {
     counts.grow_to(day - start, none)
     counts.push(0)
   }
 
-  Chart { start, counts, cost: date_cost * dates.days.size }
+  Chart { start, counts, sharing, cost: date_cost * dates.days.size }
 }
 
 fn Chart.count(self, day: Day) -> u32? { try @counts.get(day - @start) }
@@ -46,14 +47,20 @@ pub fn Chart.open_days_in(self, periods: [Period]) -> List<Day> {
 // What it gains a series to meet on a day. One that isn't a date needs an exception.
 pub fn Chart.worth(self, day: Day) -> Int {
   count = @count(day) else return -date_cost
-  if count == 0 { @reward } else { 0 }
+  if count == 0 { @reward } else { -@cost_to_share() }
+}
+
+// Where sharing is forbidden, a date that another series states needs an exception too.
+fn Chart.cost_to_share(self) -> Int {
+  if @sharing is :forbidden { date_cost } else { 0 }
 }
 
 pub fn Chart.state(edit self, series: Series) {
+  cost_to_share = @cost_to_share()
   @cost += series_cost(series.pattern)
   for day in days_of(series) {
     if edit @counts[day - @start] is some(count) {
-      if count == 0 { @cost -= date_cost }
+      @cost += if count == 0 { -date_cost } else { cost_to_share }
       count += 1
     } else {
       @cost += date_cost
@@ -63,11 +70,12 @@ pub fn Chart.state(edit self, series: Series) {
 
 // Undoes `state`.
 pub fn Chart.withdraw(edit self, series: Series) {
+  cost_to_share = @cost_to_share()
   @cost -= series_cost(series.pattern)
   for day in days_of(series) {
     if edit @counts[day - @start] is some(count) {
       count -= 1
-      if count == 0 { @cost += date_cost }
+      @cost -= if count == 0 { -date_cost } else { cost_to_share }
     } else {
       @cost -= date_cost
     }

@@ -33,6 +33,15 @@ test "a date that's already stated saves nothing, and needs no exception" {
   expect found.map(each => (each.series.spelling(), each.saving)) == [("20270101-20270108D", 8)]
 }
 
+test "where sharing is forbidden, it needs one" {
+  var chart = Chart.of(pictured("xxxxxxxx"), :forbidden)
+  chart.state(Series { first: day_at("2027-01-04"), last: day_at("2027-01-05"), pattern: daily() })
+  found = chart.best_stretches(daily(), days_for("xxxxxxxx"))
+  expect found.map(each => (each.series.spelling(), each.saving)) == [("20270101-20270108D", 17)]
+  chart.state(found[0].series)
+  expect chart.cost == "20270101-20270108D!20270104!20270105,20270104-20270105D,".size
+}
+
 test "the cost is the code's length, and withdrawing a series restores it" {
   var chart = Chart.of(pictured("xxxx.xxx.x"))
   series = Series { first: day_at("2027-01-01"), last: day_at("2027-01-08"), pattern: daily() }

@@ -23,6 +23,16 @@ pub spec fn Term.stands_for(self, day: Day) -> Bool {
   }
 }
 
+pub fn Term.gives(self, day: Day) -> Bool {
+  claim result == @stands_for(day)
+
+  if self is :repeating(series, exceptions) {
+    series.meets(day) and not exceptions.has(day)
+  } else {
+    self == :single(day)
+  }
+}
+
 // Series come first, by their first dates, and then single dates, in order.
 spec fn Term.may_precede(self, later: Term) -> Bool {
   match (self, later) {

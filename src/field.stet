@@ -1,5 +1,5 @@
 // The calendar's field, which holds one code.
-import ./code { date_cost, listed_size }
+import ./code { Sharing, date_cost, listed_size }
 
 // The most characters that a field holds.
 pub type Width = Int where 8 <= it <= 1_000_000, "has to be from 8 to 1000000"
@@ -9,6 +9,11 @@ pub data Capacity { width: Width, spare: Size = 0 } where spare <= width - 8
 
 // The longest code that leaves the spare room.
 pub fn Capacity.usable(self) -> Width { @width - @spare }
+
+// The spare room is for one exception, which has to be enough to call off a meeting.
+pub fn Capacity.sharing(self) -> Sharing {
+  if @spare > 0 { :forbidden } else { :allowed }
+}
 
 // How many dates can be listed in some characters. The last one needs no comma.
 pub fn dates_that_fit(width: Width) -> Int {

@@ -11,9 +11,10 @@ test "the codes are no more, and no longer, than the layout priced them" (
 ) {
   order = sketches.map(sketch => sketch.series(era))
   dates = Dates.of(disturbed(era, order, added, dropped))
-  layout = Layout.of(dates, width, order)
+  sharing = each(Sharing.all)
+  layout = Layout.of(dates, width, order, sharing)
   expect layout.drafts.flat_map(draft => copy draft.days).sorted() == dates.days
 
-  codes = booking.split(dates, width, layout.drafts).map(each => each.code)
+  codes = booking.split(dates, width, layout.drafts, sharing).map(each => each.code)
   expect codes.size <= layout.drafts.size and codes.sum(code => code.text.size + 1) <= layout.cost
 }

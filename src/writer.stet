@@ -1,9 +1,11 @@
 // The new writer, which uses no ports.
 import ./arrangement
-import ./booking { Booking, all_fit, are_in_order, no_two_fit, series_leave_room, times_booked }
-import ./code { Code, listed_size }
+import ./booking {
+  Booking, all_fit, are_in_order, no_two_fit, none_shares_a_date, series_leave_room, times_booked,
+}
+import ./code { Code, Sharing, listed_size }
 import ./dates { Dates, Day }
-import ./field { Capacity, dates_that_fit }
+import ./field { Capacity, Width, dates_that_fit }
 import ./search
 
 pub fn write(listed: [Day]) -> Code {
@@ -16,8 +18,7 @@ pub fn write(listed: [Day]) -> Code {
   Code.of(dates, search.propose(dates))
 }
 
-// Returns one booking if its code leaves the spare room, or if there's no width, and otherwise one
-// for each field.
+// Returns one booking for each field, or just one if there's no width.
 pub fn write_fields(listed: [Day], capacity: Capacity?) -> List<Booking> {
   // No meeting is added or lost, and the room is never booked twice.
   claim every day: Day { times_booked(result, day) == Int(listed.has(day)) }
@@ -41,9 +42,11 @@ pub fn write_fields(listed: [Day], capacity: Capacity?) -> List<Booking> {
     }
   }
 
-  // A code that leaves the room is left as it is.
+  // A code that leaves the room is left as it is, unless there's a spare and it shares a date.
   claim if write(listed) returns whole {
-    if capacity is some(limit) and whole.text.size + limit.spare > limit.width {
+    if capacity is some(limit)
+        and (whole.text.size + limit.spare > limit.width
+          or (limit.spare > 0 and not whole.shares_no_date())) {
       all_fit(result, limit.width)
         and no_two_fit(result, limit.width - limit.spare)
         and are_in_order(result)
@@ -58,20 +61,37 @@ pub fn write_fields(listed: [Day], capacity: Capacity?) -> List<Booking> {
   }
 
   dates = Dates.of(listed)
-  whole = write(listed)
-  if capacity is some(limit) and whole.text.size > limit.usable() {
-    drafts = arrangement.propose(dates, limit.usable(), whole.series())
-    booking.few_enough(booking.split(dates, limit.usable(), drafts), dates, limit)
-  } else {
-    [Booking(dates, whole)]
+  whole = Booking(dates, write(listed))
+  limit = capacity else return [whole]
+  width = limit.usable()
+  if whole.code.text.size > width {
+    narrow = split(whole, width, :allowed)
+    if not has_a_clash(narrow, limit) { return booking.few_enough(narrow, dates, limit) }
+  } else if not has_a_clash([copy whole], limit) {
+    return [whole]
   }
+
+  booking.few_enough(split(whole, width, :forbidden), dates, limit)
 }
 
-// Spare room gives the codes of a field that's so much narrower, unless they'd be more than the old
-// writer needs. Only then can a code use the room.
+fn split(whole: Booking, width: Width, sharing: Sharing) -> List<Booking> {
+  drafts = arrangement.propose(whole.dates, width, whole.code.series(), sharing)
+  booking.split(whole.dates, width, drafts, sharing)
+}
+
+// Says whether some code shares a date, though the capacity forbids it.
+fn has_a_clash(bookings: [Booking], capacity: Capacity) -> Bool {
+  claim result == (capacity.spare > 0 and not none_shares_a_date(bookings))
+
+  capacity.sharing() is :forbidden and bookings.any(each => each.shares_a_date())
+}
+
+// Spare room gives the codes of a field that's so much narrower, unless one of them shares a date,
+// or they'd be more than the old writer needs.
 pub proof fn spare_narrows_the_field(listed: [Day], limit: Capacity) {
   claim if write_fields(listed, limit) returns spared
       and write_fields(listed, Capacity { width: limit.width - limit.spare }) returns narrow
+      and none_shares_a_date(narrow)
       and narrow.size <= Dates.of(listed).days.size.ceil_div(dates_that_fit(limit.width)) {
     spared.map(each => each.code.text) == narrow.map(each => each.code.text)
   }

@@ -4,6 +4,7 @@ import ./old_module { OldModule }
 import ./periods { Window }
 import ./samples {
   Era, NarrowWidth, Offset, Sketch, dates_in, disturbed, expect_tidy, expect_well_split,
+  gives_a_date_twice,
 }
 import ./series { Pattern, Series, Slot, Weekday, day_spelling }
 
@@ -382,7 +383,7 @@ test "any schedule's codes keep the rules for a spare, and are the same in any o
   capacity = Capacity { width: usable + spare, spare }
   texts = write_fields(days, capacity).map(each => each.code.text)
   whole = write(days).text
-  if whole.size <= usable {
+  if whole.size <= usable and not gives_a_date_twice(whole) {
     expect texts == [whole]
   } else {
     expect_well_split(texts, Dates.of(days), capacity.width, spare)

@@ -40,6 +40,9 @@ def split(dates, width, spare=0):
     sizes = sorted(map(len, codes))
     assert sizes[-1] <= width
     assert all(len(code) + spare <= width for code in codes if "-" in code)
+    if spare:
+        terms = [term for code in codes for term in code.split(",")]
+        assert sum(len(roomcode.expand(term)) for term in terms) == len(dates)
     assert len(codes) == 1 or sizes[0] + 1 + sizes[1] + spare > width
     assert len(codes) <= len(range(0, len(dates), (width + 1) // 9))
     return codes
@@ -51,6 +54,11 @@ for share, widths in {0.1: [8, 19, 80, 1_000_000], 0.5: [18, 30, 1000], 0.92: [2
     dates = [date for date in TEN_YEARS if rng.random() < share]
     for width in widths:
         split(dates, width)
+
+# Dense dates share many, so a spare has them split a second time.
+for share, width in [(0.5, 89), (0.5, 1_000_000), (0.92, 264)]:
+    rng = random.Random(1)
+    split([date for date in TEN_YEARS if rng.random() < share], width, spare=9)
 
 # A long pattern is still cut or shared out, though the search gets fewer tries.
 weekdays = [date for date in TEN_YEARS if date.weekday() < 5]
