@@ -200,6 +200,29 @@ test "nor do seasons that are so short that a series for each saves little" {
   expect rewritten(code).size <= code.size
 }
 
+test "nor do seasons with several weekdays or positions, or with an interval" {
+  code = each(
+    "20271016-20271027Wtws,20271109-20271124Wtws,20271218-20280101Wtws,20280125-20280226Wtws",
+    "20270630-20271015M@15@L,20271215-20280315M@15@L,20280815-20290131M@15@L,20290715-20290930M@15@L",
+    "20280628-20281025M2@Lw,20300227-20300626M2@Lw,20311231-20320428M2@Lw",
+  )
+  expect rewritten(code).size <= code.size
+}
+
+test "two short seasons get a series each" {
+  code = each(
+    "20270121-20270201Wmrs,20270213-20270222Wmrs",
+    "20270731-20280531M2@L,20290131-20290930M2@L",
+  )
+  expect rewritten(code) == code
+}
+
+test "so does a class that changes its weekdays each term, and they stay in one field" {
+  code = "20270322-20270521Wmwf,20270531-20270804Wmtw"
+  expect rewritten(code) == code
+  expect split_up(code, 43) == [code]
+}
+
 type CourseDays = Int where 0 <= it <= 42
 
 test "a short weekly course, with a day off or none, never gets a longer code than its own" (
