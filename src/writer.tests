@@ -3,8 +3,8 @@ import ./field { Width }
 import ./old_module { OldModule }
 import ./periods { Window }
 import ./samples {
-  Era, NarrowWidth, Offset, Sketch, dates_in, disturbed, expect_tidy, expect_well_split,
-  gives_a_date_twice,
+  Era, NarrowWidth, Offset, SeasonSketch, Sketch, dates_in, disturbed, expect_tidy,
+  expect_well_split, gives_a_date_twice, seasons_of,
 }
 import ./series { Pattern, Series, Slot, Weekday, day_spelling }
 
@@ -221,6 +221,37 @@ test "so does a class that changes its weekdays each term, and they stay in one 
   code = "20270322-20270521Wmwf,20270531-20270804Wmtw"
   expect rewritten(code) == code
   expect split_up(code, 43) == [code]
+}
+
+type ShortInterval = Int where 1 <= it <= 3
+type SeasonCount = Int where 1 <= it <= 4
+
+test "seasons of any patterns, the same or different, take no more than a series for each" (
+  from: Offset,
+  sketches: [Sketch; 4],
+  weekdays: [[Weekday; 3]; 4],
+  interval: ShortInterval,
+  drawn: [SeasonSketch; 4],
+  count: SeasonCount,
+) {
+  // Few drawn sketches have several weekdays or a month's last days, so those are always tried too.
+  shape = each(0..4)
+  patterns = List.filled_by(each(1, 4), at => {
+    sketch = sketches[at]
+    weekly = weekdays[at].map(weekday => Slot.weekday(weekday))
+    shaped = match shape {
+      0 => sketch
+      1 => Sketch { ..sketch, interval, slot: weekly[0], more: weekly }
+      2 => Sketch { ..sketch, interval, slot: :last_day }
+      else => Sketch { ..sketch, interval, slot: :last_weekday(weekdays[at][0]), more: [] }
+    }
+
+    shaped.series(:present).pattern
+  })
+
+  seasons = seasons_of(patterns, drawn[..count], Era.present.day(from))
+  expect write(seasons.flat_map(season => season.days())).text.size
+    <= seasons.map(season => season.spelling()).join(",").size
 }
 
 type CourseDays = Int where 0 <= it <= 42
