@@ -50,7 +50,7 @@ pub fn seasons_of_best_position(chart: Chart, days: [Day]) -> List<Series> {
 }
 
 // In the order that a code lists them.
-fn slots_of(unit: Unit) -> List<Slot> {
+pub fn slots_of(unit: Unit) -> List<Slot> {
   weekdays = List.filled_by(7, at => Weekday(at))
   match unit {
     :day => [:whole_day]
