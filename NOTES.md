@@ -16,6 +16,8 @@ may use the spare room, with no warning, where rule 3 below would otherwise be b
 6. A line that isn't a date is never skipped or guessed at: I get an error, and no code.
 7. With `--spare 9`, I can call off any one meeting by adding one exception or deleting one listed
    date. Just that date goes, and its code still fits the field.
+8. With no width, my code is never longer than a series for each season. Seasons follow one another,
+   each with no exceptions, and may have any patterns, the same or different.
 
 ## Other rules
 - A date that's listed twice counts once.
@@ -27,7 +29,6 @@ may use the spare room, with no warning, where rule 3 below would otherwise be b
   it's shorter than a list of the dates that no other term gives. So two dates are always listed.
 - A date is only listed if no series gives it.
 - A pattern needn't be one that anybody meant. Any series that shortens the code may be used.
-- A pattern that stops and starts takes no more characters than a series for each season.
 - With a spare above 0, no date is given by two series of a code. With no spare, or 0, it may be.
 - The code that's written with no width is the only one if it fits the width, less any spare, and
   keeps that rule. Otherwise the dates are split among codes, which are in the order of their earliest

@@ -93,12 +93,11 @@ the width less the spare, and the program panics if it doesn't.
 **Only tested:**
 - That the search ends without a panic, and that patterns are found and used at all. A writer that
   listed every date would meet all the claims. The code is short, but isn't always the shortest
-  possible, most of all where several schedules overlap, or the weekdays change from term to term.
+  possible, most of all where several schedules overlap.
 - That a split cuts a series with too many exceptions, and keeps patterns that run side by side. The
   codes are few, but aren't always the fewest possible, most of all where several schedules overlap.
-- That a pattern that stops and starts takes no more characters than a series for each season. That's
-  tried for every day, for any weekdays, and for any one position in the month. It sometimes fails
-  for several weekdays, or several positions in the month: REVIEWS.md has examples.
+- That with no width, a code is never longer than a series for each season. The seasons follow one
+  another, each with no exceptions, and may have any intervals, weekdays or positions in the month.
 - That the old reader drops just the one date from a code that's been edited to call it off.
 - That where lists have to use the spare room, few of them do, and the fuller series are kept.
 - That each of the old writer's fields has as many dates as fit, and how long a run takes.
@@ -108,10 +107,11 @@ the width less the spare, and the program panics if it doesn't.
 
 ## Where things are
 src/writer.stet is the writer. src/search.stet chooses among the series that src/discovery.stet finds
-and src/chart.stet prices. src/code.stet makes an exact code of whatever was chosen, and leaves out
-any series that doesn't pay, so the search can change without touching a proof. src/notation.stet
-says how a code's text is read, for the claims. src/comparison.stet has the old reader check the
-result.
+and src/chart.stet prices. It also tries the shortest cut of the dates into seasons, which
+src/seasons.stet finds with src/slot_choice.stet. src/code.stet makes an exact code of whatever was
+chosen, and leaves out any series that doesn't pay, so the search can change without touching a
+proof. src/notation.stet says how a code's text is read, for the claims. src/comparison.stet has the
+old reader check the result.
 
 A code that doesn't fit is split in the same way. src/arrangement.stet tries series in different
 orders, src/layout.stet fills fields with pieces of them, and src/booking.stet makes exact codes of

@@ -2,7 +2,7 @@
 import ./code { Sharing, date_cost }
 import ./dates { Dates, Day }
 import ./periods { Period, days_of }
-import ./series { Pattern, Series }
+import ./series { Interval, Pattern, Series, Unit, interval_spelling }
 
 // What the search counts a date as worth, in characters. The most is what it takes to list one.
 pub type Reward = Int where 1 <= it <= date_cost
@@ -93,6 +93,10 @@ pub data Candidate { series: Series, saving: Int }
 
 // Two dates, a dash and a comma, besides the pattern.
 pub fn series_cost(pattern: Pattern) -> Int { 2 * date_cost + pattern.spelling().size }
+
+pub fn cost_without_slots(unit: Unit, interval: Interval) -> Int {
+  2 * date_cost + unit.letter.size + interval_spelling(interval).size
+}
 
 // Returns the stretches of `days` that together save the most, where `days` are those that
 // `pattern` meets on. This is what decides which exceptions are worth stating: a gap is bridged

@@ -42,6 +42,17 @@ fn Period.offset_of_first(self, weekday: Weekday) -> Int {
   (weekday - weekday_of(@start)).floor_mod(7)
 }
 
+// Returns the intervals at which a series can meet in two periods that are `gap` apart. The longest
+// isn't always the best, since M@5f is shorter than M3@5f and may give the same days.
+pub fn intervals_that_span(gap: Int) -> List<Interval> {
+  var intervals: List<Interval> = [1]
+  for interval in 2..=gap {
+    if gap % interval == 0 { intervals.push(interval) }
+  }
+
+  intervals
+}
+
 // Every `interval`th period from `first` through `last`, by their numbers.
 pub data Window { unit: Unit, interval: Interval, first: Int, last: Int }
 

@@ -52,7 +52,12 @@ pub fn seasons_of(patterns: [Pattern], sketches: [SeasonSketch], from: Day) -> L
   var seasons = List<Series>(), first = from
   for at, sketch in sketches {
     pattern = patterns[at % patterns.size]
-    round = pattern.interval * match pattern.unit { :week => 7; :month => 30; :day => 1 }
+    round = pattern.interval * match pattern.unit {
+      :week => 7
+      :month => 30
+      :day => 1
+    }
+
     last = first + sketch.rounds * round - sketch.cut_short % round
     seasons.push(Series { first, last, pattern })
     first = last + 1 + sketch.pause

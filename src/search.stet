@@ -5,6 +5,7 @@ import ./code { date_cost }
 import ./dates { Dates, Day }
 import ./discovery
 import ./periods { days_of }
+import ./seasons
 import ./series { Series, Unit }
 
 // Which intervals are tried.
@@ -75,24 +76,11 @@ pub fn propose(dates: Dates, effort: Int = default_effort) -> List<Series> {
   var chosen = cover(edit chart, dates.days, first_strategy)
   var review = Review { dates, chart, effort_left: effort }
   chosen = review.settle(chosen)
-  if dates.days.size > effort { return chosen }  // There are too many to search again.
+  if dates.days.size <= effort { chosen = review.start_afresh() else chosen }
 
-  for stage in fresh_starts {
-    var fresh = Chart.of(dates)
-    var other = cover(edit fresh, dates.days, [stage])
-
-    // If the stage saves less than a quarter, covering the rest mostly repeats the first search.
-    if 4 * fresh.cost > 3 * date_cost * dates.days.size { continue }
-    other.append(cover(edit fresh, dates.days, first_strategy))
-    if review.adopt(fresh, other) is some(better) { chosen = better }
-  }
-
-  // Every stage takes the best series first. That can be one like M@5w, which steps over the breaks
-  // in M@Lw and spoils its seasons. So a position's seasons are also tried all together.
-  var seasonal = Chart.of(dates)
-  seasons = discovery.seasons_of_best_position(seasonal, dates.days)
-  for series in seasons { seasonal.state(series) }
-  review.adopt(seasonal, seasons) else chosen
+  // Every stage takes the best series first, even one that straddles two seasons and spoils both.
+  // This comes last, and whatever the effort, so no code is longer than a series for each season.
+  review.adopt_all(seasons.shortest(dates)) else chosen
 }
 
 // Returns the series that any stage would begin by choosing among, with the best first.
@@ -107,6 +95,31 @@ pub fn all_candidates(dates: Dates) -> List<Series> {
 // A second look at the chosen series, now that all of them are known. That joins the pieces of one
 // pattern, and trims or drops a series that later ones overlap.
 type Review { dates: read Dates, chart: Chart, effort_left: Int }
+
+// Begins the search again in other ways. Returns the best series, if they make the code shorter.
+fn Review.start_afresh(edit self) -> List<Series>? {
+  days = @dates.days
+  var best: List<Series>? = none
+  for stage in fresh_starts {
+    var fresh = Chart.of(@dates)
+    var other = cover(edit fresh, days, [stage])
+
+    // If the stage saves less than a quarter, covering the rest mostly repeats the first search.
+    if 4 * fresh.cost > 3 * date_cost * days.size { continue }
+    other.append(cover(edit fresh, days, first_strategy))
+    best = @adopt(fresh, other) else best
+  }
+
+  // M@5w steps over the breaks in M@Lw and spoils its seasons, so a position's seasons are also
+  // tried all together. These ones may have exceptions.
+  @adopt_all(discovery.seasons_of_best_position(Chart.of(@dates), days)) else best
+}
+
+fn Review.adopt_all(edit self, take chosen: List<Series>) -> List<Series>? {
+  var chart = Chart.of(@dates)
+  for series in chosen { chart.state(series) }
+  @adopt(chart, chosen)
+}
 
 // Goes on from another search's chart and series, if they make the code shorter.
 fn Review.adopt(edit self, take chart: Chart, take chosen: List<Series>) -> List<Series>? {

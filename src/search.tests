@@ -8,6 +8,11 @@ test "when the effort runs out, the first choice stands" {
   expect Code.of(dates, propose(dates)).text == "20270104-20271231Wmtf,20270106-20271215M@1w@3w"
 }
 
+test "even then, the code is no longer than a series for each season" {
+  code = "20270322-20270521Wmwf,20270531-20270804Wmtw"
+  expect Code.of(dates_in(code), propose(dates_in(code), effort: 0)).text == code
+}
+
 // `Code.of` would leave out any other, and the code would be longer with nothing to show why.
 test "every series that's proposed begins and ends on a meeting" (
   era: Era,

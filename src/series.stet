@@ -112,7 +112,7 @@ pub fn Pattern.spelling(self) -> Text {
   "{@unit.letter}{interval_spelling(@interval)}{@slots_spelling()}"
 }
 
-fn interval_spelling(interval: Interval) -> Text {
+pub fn interval_spelling(interval: Interval) -> Text {
   claim notation.interval_named(result) == interval
   claim result.bytes.all(byte => byte.is_digit())
 

@@ -1,0 +1,97 @@
+// Cuts the dates into seasons that follow one another, each of which is one series with no
+// exceptions. Unlike the rest of the search, this finds the shortest code of its kind.
+import ./chart { cost_without_slots }
+import ./code { date_cost }
+import ./dates { Dates, Day }
+import ./periods { Period, intervals_that_span }
+import ./series { Interval, Pattern, Series, Unit }
+import ./slot_choice { SlotChoice }
+
+// The best way that's known to write the first so many dates: its cost, and its last term. That's a
+// season that begins with date number `start`, or else a single date.
+type Best { cost: Int, start: Size, rhythm: (Unit, Interval)? = none }
+
+// Returns the seasons, in order. The dates between them are to be listed.
+pub fn shortest(dates: Dates) -> List<Series> {
+  days = dates.days
+  var best = List.filled(days.size + 1, Best { cost: Int.max_value(), start: 0 })
+  best[0].cost = 0
+  for start in 0..days.size {
+    // If this date is had for nothing, any season might as well begin after it. That's what keeps a
+    // long season from being followed again from each of its dates.
+    so_far = best[start].cost
+    if best[start + 1].cost <= so_far { continue }
+
+    if so_far + date_cost < best[start + 1].cost {
+      best[start + 1] = Best { cost: so_far + date_cost, start }
+    }
+
+    for unit in Unit.all {
+      for interval in possible_intervals(days[start..], unit) {
+        var season = Season(days[start..], unit, interval)
+        while season.grow() {
+          cost = so_far + season.cost()
+          edit known = best[start + season.count]
+          if cost < known.cost { known = Best { cost, start, rhythm: (unit, interval) } }
+        }
+      }
+    }
+  }
+
+  var seasons = List<Series>(), end = days.size
+  while end > 0 {
+    start = best[end].start
+    if best[end].rhythm is some((unit, interval)) {
+      var season = Season(days[start..end], unit, interval)
+      while season.grow() {}
+      seasons.push(season.series())
+    }
+
+    end = start
+  }
+
+  seasons.reversed()
+}
+
+// A season that begins with the first of `days` has to reach the next period that has any.
+fn possible_intervals(days: [Day], unit: Unit) -> List<Interval> {
+  first = unit.period_of(days[0])
+  next = days.first_where(day => unit.period_of(day) > first) else days[0]
+  intervals_that_span(unit.period_of(next) - first)
+}
+
+// The shortest series, at one interval, that gives exactly the first `count` of `days`.
+type Season { days: [Day], count: Size, unit: Unit, interval: Interval, choice: SlotChoice }
+
+fn Season.new(days: [Day], unit: Unit, interval: Interval) -> Season {
+  Season { days, count: 0, unit, interval, choice: SlotChoice(unit) }
+}
+
+// Takes in the next date. Returns false if there's none, or no series gives it too. The season is
+// of no more use after that, unless it has all of its `days`.
+fn Season.grow(edit self) -> Bool {
+  date = @days.get(@count) else return false
+  previous = @days[max(@count - 1, 0)]
+  (from, to) = (@unit.period_of(previous), @unit.period_of(date))
+  if (to - from) % @interval != 0 { return false }
+
+  for number in from..=to by @interval {
+    period = Period.numbered(@unit, number) else panic("a period between two dates exists")
+    for day in max(period.start, min(previous + 1, date))..min(
+      period.start + period.length,
+      date + 1,
+    ) {
+      if not @choice.add(period, day, day == date) { return false }
+    }
+  }
+
+  @count += 1
+  true
+}
+
+fn Season.cost(self) -> Int { cost_without_slots(@unit, @interval) + @choice.size() }
+
+fn Season.series(self) -> Series {
+  pattern = Pattern { unit: @unit, interval: @interval, slots: @choice.slots() }
+  Series { first: @days[0], last: @days[@count - 1], pattern }
+}
