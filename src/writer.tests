@@ -294,6 +294,22 @@ test "patterns that run side by side stay patterns" {
     == ["20270104-20270414W2mw", "20270112-20270422W2tr"]
 }
 
+test "a weekly meeting and a monthly one beside it get a code each" {
+  expect split_up("20270106-20271229Ww,20270108-20271224M@2f@4f", 25)
+    == ["20270106-20271229Ww", "20270108-20271224M@2f@4f"]
+}
+
+test "four meetings side by side take no more codes than their series need" {
+  with_days_off = "20270102-20311227Ws!20271002!20300803,20270114-20311225M@2r@4r"
+    + ",20270125-20311222M@4m!20310224,20270205-20311226Wf"
+  expect split_up(with_days_off, 50).size <= 3
+  expect split_up(with_days_off, 60).size <= 2
+
+  plain = "20270104-20281218W2m,20270105-20281226Wt,20270120-20281220W2w,20270305-20281215M@1f@3f"
+  expect split_up(plain, 30).size <= 4
+  expect split_up(plain, 39, spare: 9).size <= 4
+}
+
 test "a date that two codes' series would share is left out of one" {
   expect split_up("20270901-20280601M@1,20270906-20271227Wm", 28)
     == ["20270901-20280601M@1", "20270906-20271227Wm!20271101"]
