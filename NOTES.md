@@ -43,3 +43,6 @@ may use the spare room, with no warning, where rule 3 below would otherwise be b
   listing its dates.
 - Patterns that run side by side stay patterns, in separate codes if need be. A date that series in
   different codes would share is left out of all but one.
+- Take up to four meetings on different weekdays, each weekly, fortnightly or at positions in the
+  month. If each fits a field as one series with its exceptions, less any spare, they take no more
+  codes than those series need when kept whole.

@@ -32,6 +32,10 @@ in the order of their earliest dates. Enter each as a booking of its own: no dat
 `compare` then prints a line for each field that either writer needs. `expand` reads any number of
 codes, one on each line, and prints all their dates in order, each once.
 
+Take up to four meetings on different weekdays, each weekly, fortnightly or at positions in the month.
+If each fits a field as one series, less any spare, they take no more codes than those series need
+when kept whole. Beyond that, the codes are few, but aren't always the fewest possible.
+
 Add `--spare N` to `--width` to leave N characters of each field free, from 0 to the width less 8.
 With `--spare 9` there's room to add an exception, such as `!20270315`, to the series that gives that
 date, and that calls off the meeting. With any spare above 0, no two series of a code give the same
@@ -94,8 +98,8 @@ the width less the spare, and the program panics if it doesn't.
 - That the search ends without a panic, and that patterns are found and used at all. A writer that
   listed every date would meet all the claims. The code is short, but isn't always the shortest
   possible, most of all where several schedules overlap.
-- That a split cuts a series with too many exceptions, and keeps patterns that run side by side. The
-  codes are few, but aren't always the fewest possible, most of all where several schedules overlap.
+- That a split cuts a series with too many exceptions, and keeps patterns that run side by side, and
+  that up to four meetings on different weekdays take no more codes than their whole series need.
 - That with no width, a code is never longer than a series for each season. The seasons follow one
   another, each with no exceptions, and may have any intervals, weekdays or positions in the month.
 - That the old reader drops just the one date from a code that's been edited to call it off.
@@ -114,5 +118,5 @@ proof. src/notation.stet says how a code's text is read, for the claims. src/com
 old reader check the result.
 
 A code that doesn't fit is split in the same way. src/arrangement.stet tries series in different
-orders, src/layout.stet fills fields with pieces of them, and src/booking.stet makes exact codes of
-whatever was drafted.
+orders, and src/layout.stet fills fields with pieces of them. src/side_by_side.stet tries keeping each
+weekday's meetings whole instead. src/booking.stet makes exact codes of whatever was drafted.

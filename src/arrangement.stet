@@ -11,6 +11,7 @@ import ./layout { Layout }
 import ./periods { Window, days_of }
 import ./search
 import ./series { Pattern, Series, Slot, weekday_of }
+import ./side_by_side
 
 // The search for a better order stops after this many tries, or once they've looked at this many
 // days, which is about a second's work. Neither is a time, and the tries' seed is fixed, so that
@@ -35,6 +36,11 @@ pub fn propose(dates: Dates, width: Width, whole: [Series], sharing: Sharing) ->
 
     // A change that gains nothing may open the way for one that does.
     if score(layout) <= score(current) { current = layout }
+  }
+
+  // The whole code may have merged meetings that no order of its series tells apart again.
+  if side_by_side.kept_whole(dates, width) is some(plain) and score(plain) < score(best) {
+    best = plain
   }
 
   best.drafts
