@@ -3,7 +3,7 @@ import ./field { Width }
 import ./old_module { OldModule }
 import ./periods { Window }
 import ./samples {
-  Era, NarrowWidth, Offset, SeasonSketch, Sketch, dates_in, disturbed, expect_tidy,
+  Era, NarrowWidth, Offset, SeasonSketch, Sketch, dates_in, day_at, disturbed, expect_tidy,
   expect_well_split, gives_a_date_twice, seasons_of,
 }
 import ./series { Pattern, Series, Slot, Weekday, day_spelling }
@@ -308,6 +308,12 @@ test "four meetings side by side take no more codes than their series need" {
   plain = "20270104-20281218W2m,20270105-20281226Wt,20270120-20281220W2w,20270305-20281215M@1f@3f"
   expect split_up(plain, 30).size <= 4
   expect split_up(plain, 39, spare: 9).size <= 4
+}
+
+test "twelve days on and twelve off for a year takes six codes, of two series each" {
+  start = day_at("2027-03-07")
+  days = List.filled_by(366, at => Day(start + at)).filter(day => (day - start) % 24 < 12)
+  expect split_up(write(days).text, 41).size <= 6
 }
 
 test "a date that two codes' series would share is left out of one" {
