@@ -6,7 +6,7 @@ import ./samples {
   Era, NarrowWidth, Offset, SeasonSketch, Sketch, dates_in, day_at, disturbed, expect_tidy,
   expect_well_split, gives_a_date_twice, seasons_of,
 }
-import ./series { Pattern, Series, Slot, Weekday, day_spelling }
+import ./series { Interval, Pattern, Series, Slot, Weekday, day_spelling }
 
 fn rewritten(code: Str) -> Text { write(dates_in(code).days).text }
 
@@ -403,6 +403,34 @@ test "meetings on different weekdays take no more codes than their series need w
   usable = (terms.map(term => term.size).max() else panic("there are terms")) + slack
   spare = if has_spare { 9 } else { 0 }
   expect split_up(terms.join(","), usable + spare, spare).size <= fewest_fields(terms, usable)
+}
+
+type LongTurn = Int where 6 <= it <= 14
+type ExtraCycles = Int where 1 <= it <= 5
+type SeriesPerCode = Int where 1 <= it <= 3
+
+// It has only a few more cycles than a turn has periods, so a series for each turn is nearly as
+// short.
+test "a rota takes no more codes than a series for each period of its cycle that has meetings" (
+  from: Offset,
+  weekday: Weekday,
+  on: LongTurn,
+  off: LongTurn,
+  extra: ExtraCycles,
+  per_code: SeriesPerCode,
+) {
+  slot = each(Slot.whole_day, Slot.weekday(weekday))
+  (unit, interval) = (slot.unit(), Interval(on + off))
+  start = unit.period_of(Era.present.day(from))
+  terms = List.filled_by(on, at => {
+    last = start + at + (on + extra - 1) * interval
+    days = Window { unit, interval, first: start + at, last }.days([slot])
+    pattern = Pattern { unit, interval, slots: [slot] }
+    Series { first: days[0], last: days[days.size - 1], pattern }.spelling()
+  })
+
+  width = per_code * (terms[0].size + 1) - 1
+  expect split_up(terms.join(","), width).size <= on.ceil_div(per_code)
 }
 
 type DaysOff = Int where 0 <= it <= 6
