@@ -10,7 +10,7 @@ import ./field { Width }
 import ./layout { Layout }
 import ./periods { Window, days_of }
 import ./search
-import ./series { Pattern, Series, Slot, weekday_of }
+import ./series { Pattern, Series, Slot, Unit, weekday_of }
 import ./side_by_side
 
 // The search for a better order stops after this many tries, or once they've looked at this many
@@ -36,6 +36,13 @@ pub fn propose(dates: Dates, width: Width, whole: [Series], sharing: Sharing) ->
 
     // A change that gains nothing may open the way for one that does.
     if score(layout) <= score(current) { current = layout }
+  }
+
+  // A rota's series only pay when they all replace the others, which a small change seldom does.
+  for unit in Unit.all {
+    rota = search.rota(dates, unit).map(series => as_weekly(series))
+    layout = Layout.of(dates, width, narrowed(rota, width), sharing)
+    if score(layout) < score(best) { best = layout }
   }
 
   // The whole code may have merged meetings that no order of its series tells apart again.

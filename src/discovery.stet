@@ -240,9 +240,12 @@ fn paying_positions(periods: [Period], worth: fn(Day) -> Int) -> List<Slot> {
 // The longest rota that's looked for, in days, weeks or months. It takes in a year of weeks.
 const max_cycle = 60
 
-// Returns the length of a rota, such as 5 for four weeks on and one off. That's the number of
-// periods after which the open dates repeat best, if it does clearly better than one period.
-pub fn likely_cycle(chart: Chart, open_days: [Day], unit: Unit) -> Interval? {
+// A rota's length, such as 5 for four weeks on and one off. It's clear if it takes far fewer series
+// than one for each turn.
+pub data Cycle { length: Interval, is_clear: Bool }
+
+// Returns the number of periods after which the open dates repeat best, unless that's one.
+pub fn likely_cycle(chart: Chart, open_days: [Day], unit: Unit) -> Cycle? {
   // A date has several positions in its month. It's judged by the one that the most dates share.
   var slots = slots_of(unit)
   slots.sort_by_int(slot => -open_days.count(day => slot.picks(day)))
@@ -262,7 +265,8 @@ pub fn likely_cycle(chart: Chart, open_days: [Day], unit: Unit) -> Interval? {
     if starts[interval] < starts[best] { best = interval }
   }
 
-  if 4 * starts[best] < 3 * starts[1] { best } else { none }
+  if best == 1 { return none }
+  Cycle { length: best, is_clear: 4 * starts[best] < 3 * starts[1] }
 }
 
 // Says whether a series that meets in period `number` would last have met on an open date.

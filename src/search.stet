@@ -92,6 +92,16 @@ pub fn all_candidates(dates: Dates) -> List<Series> {
   Set.of(found.map(candidate => candidate.series)).keys()
 }
 
+// Returns the series of a rota in this unit, with the best first, even if its cycle isn't clear. In
+// a split, just one series fewer can save a code.
+pub fn rota(dates: Dates, unit: Unit) -> List<Series> {
+  chart = Chart.of(dates)
+  cycle = discovery.likely_cycle(chart, dates.days, unit) else return []
+  var found = discovery.candidates(chart, dates.days, [unit], only: cycle.length)
+  found.sort_with(is_better)
+  found.map(candidate => candidate.series)
+}
+
 // A second look at the chosen series, now that all of them are known. That joins the pieces of one
 // pattern, and trims or drops a series that later ones overlap.
 type Review { dates: read Dates, chart: Chart, effort_left: Int }
@@ -233,7 +243,8 @@ fn Stage.candidates(self, chart: Chart, open_days: [Day]) -> List<Candidate> {
     :one => discovery.candidates(chart, open_days, @units, only: 1)
     :cycle => @units.flat_map(unit => {
       cycle = discovery.likely_cycle(chart, open_days, unit) else return List<Candidate>()
-      discovery.candidates(chart, open_days, [unit], only: cycle)
+      if not cycle.is_clear { return [] }
+      discovery.candidates(chart, open_days, [unit], only: cycle.length)
     })
   }
 }
