@@ -75,12 +75,10 @@ fn Season.grow(edit self) -> Bool {
   (from, to) = (@unit.period_of(previous), @unit.period_of(date))
   if (to - from) % @interval != 0 { return false }
 
+  unseen = if @count == 0 { date } else { previous + 1 }
   for number in from..=to by @interval {
     period = Period.numbered(@unit, number) else panic("a period between two dates exists")
-    for day in max(period.start, min(previous + 1, date))..min(
-      period.start + period.length,
-      date + 1,
-    ) {
+    for day in max(period.start, unseen)..min(period.start + period.length, date + 1) {
       if not @choice.add(period, day, day == date) { return false }
     }
   }
