@@ -23,8 +23,9 @@ main.foreign beside the program.
     20270201-20270222Wm
 
 Each command reads a file, or standard input if none is named. A list has one YYYY-MM-DD on each
-line, from the year 1 to 9999, in any order. The exit code is 1 for a bad date or code, 2 for a wrong
-command line or a failure to read or write, and 3 if the codes fail the check that's described below.
+line, from the year 1 to 9999, in any order. A date that's listed twice counts once. The exit code is 1
+for a bad date or code, 2 for a wrong command line or a failure to read or write, and 3 if the codes
+fail the check that's described below.
 
 `write` and `compare` take `--width N`, the most characters that the calendar's field holds, from 8
 to 1000000. If the code doesn't fit, the dates are split among a few codes that do, one on each line,
@@ -33,10 +34,11 @@ in the order of their earliest dates. Enter each as a booking of its own: no dat
 codes, one on each line, and prints all their dates in order, each once.
 
 Take up to four meetings on different weekdays, each weekly, fortnightly or at positions in the month.
-If each fits a field as one series, less any spare, they take no more codes than those series need
-when kept whole. Beyond that, the codes are few, but aren't always the fewest possible.
+If each fits a field as one series with its exceptions, less any spare, they take no more codes than
+those series need when kept whole. Beyond that, the codes are few, but aren't always the fewest.
 
 Add `--spare N` to `--width` to leave N characters of each field free, from 0 to the width less 8.
+Any `--spare` without a `--width`, even 0, is a wrong command line.
 With `--spare 9` there's room to add an exception, such as `!20270315`, to the series that gives that
 date, and that calls off the meeting. With any spare above 0, no two series of a code give the same
 date. Without one they may, and then each of them needs the exception.

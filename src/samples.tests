@@ -76,7 +76,7 @@ pub fn disturbed(era: Era, series: [Series], added: [Offset], dropped: [Offset])
   days
 }
 
-// Checks the rules in NOTES.md about a code's terms. It goes by the text and the old reader alone.
+// Checks the rules in README.md about a code's terms. It goes by the text and the old reader alone.
 pub fn expect_tidy(code: Str) {
   if code.is_empty() { return }
   terms = code.split(',').list()
@@ -101,7 +101,7 @@ pub fn gives_a_date_twice(code: Str) -> Bool {
   code.split(',').list().sum(term => dates_in(term).days.size) > dates_in(code).days.size
 }
 
-// Checks the rules in NOTES.md about the codes for a width, again by the text and the old module.
+// Checks the rules in README.md about the codes for a width, again by the text and the old module.
 pub fn expect_well_split(codes: [Text], dates: Dates, width: Int, spare: Int = 0) {
   each_codes_days = codes.map(code => dates_in(code).days)
   expect each_codes_days.flat_map(days => copy days).sorted() == dates.days

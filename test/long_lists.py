@@ -34,7 +34,7 @@ def run(command, text):
 
 
 def check_terms(code):
-    """Checks the rules in NOTES.md about a code's terms."""
+    """Checks the rules in README.md about a code's terms."""
     terms = code.split(",")
     assert terms == sorted(terms, key=lambda term: (len(term) == 8, term[:8]))
     terms_giving = collections.Counter(day for term in terms for day in roomcode.expand(term))

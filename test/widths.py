@@ -26,7 +26,7 @@ def run(args, text):
 
 
 def split(dates, width, spare=0):
-    """Returns the codes, once it has checked the rules in NOTES.md about a width and a spare."""
+    """Returns the codes, once it has checked the rules in README.md about a width and a spare."""
     text = "".join(f"{date}\n" for date in dates)
     options = ["--width", str(width)] + (["--spare", str(spare)] if spare else [])
     output, seconds = run(["write", *options], text)
