@@ -20,6 +20,16 @@ test "write prints the code" {
   expect Stdout.out == "20270104,20270301\n"
 }
 
+test "write ignores a byte-order mark, blank lines and the spaces around a date" {
+  expect run_on("write", "\u{feff}2027-03-01\r\n\r\n  2027-01-04\t\r\n2027-03-01") == 0
+  expect Stdout.out == "20270104,20270301\n"
+}
+
+test "write takes dates from both ends of the calendar" {
+  expect run_on("write", "9999-12-31\n0001-01-03\n0001-01-01\n0001-01-04\n0001-01-02\n") == 0
+  expect Stdout.out == "00010101-00010104D,99991231\n"
+}
+
 const mondays = "2027-01-25\n2027-01-04\n2027-01-18\n2027-01-11\n"
 
 test "write finds a pattern" {
@@ -31,9 +41,19 @@ test "compare prints both codes" {
   expect Stdout.out == "old 35 20270104,20270111,20270118,20270125\nnew 19 20270104-20270125Wm\n"
 }
 
+test "compare finds the last days of the months of a leap year" {
+  expect run_on("compare", "2028-04-30\n2028-02-29\n2028-01-31\n2028-03-31\n") == 0
+  expect Stdout.out == "old 35 20280131,20280229,20280331,20280430\nnew 20 20280131-20280430M@L\n"
+}
+
 test "expand prints a code's dates" {
   expect run_on("expand", "20270104-20270125Wm!20270111\n") == 0
   expect Stdout.out == "2027-01-04\n2027-01-18\n2027-01-25\n"
+}
+
+test "expand prints a date that's one series' exception, if another gives it" {
+  expect run_on("expand", "20270901-20271201M@1,20271025-20271108Wm!20271101\n") == 0
+  expect Stdout.out == "2027-09-01\n2027-10-01\n2027-10-25\n2027-11-01\n2027-11-08\n2027-12-01\n"
 }
 
 test "expand refuses what isn't a code" {
@@ -62,9 +82,15 @@ test "a line that isn't a date gives an error, and no code" {
   expect Log.lines == ["roomcode: line 2: expected a date from 0001-01-01 to 9999-12-31"]
 }
 
+test "write names the first of two bad lines, and counts blank ones" {
+  expect run_on("write", "2027-01-04\n\n2027-02-29\nsoon\n") == 1 and Stdout.out == ""
+  expect Log.lines == ["roomcode: line 3: expected a date from 0001-01-01 to 9999-12-31"]
+}
+
 test "a missing file is reported" {
   Env.arguments = ["write", "lost"]
   expect main() == 2 and Log.lines == ["roomcode: \"lost\": no such file or folder"]
+  expect Stdout.out == ""
 }
 
 test "no code is printed if the old reader disagrees" {
@@ -173,6 +199,20 @@ test "a spare never takes more codes than the old writer needs" {
   expect Stdout.out == "old 26 20270104,20270319,20271130\nnew 26 20270104,20270319,20271130\n"
 }
 
+test "the first list uses the spare room, so that the others can leave it" {
+  list = "2027-01-04\n2027-02-19\n2027-03-09\n2027-05-27\n2027-06-16\n2027-09-25\n2027-11-30\n"
+  expect run_on("compare --width 28 --spare 9", list) == 0
+  expect Stdout.out == """
+    old 26 20270104,20270219,20270309
+    old 26 20270527,20270616,20270925
+    old 8 20271130
+    new 26 20270104,20270219,20270309
+    new 17 20270527,20270616
+    new 17 20270925,20271130
+
+    """
+}
+
 test "a spare that isn't a whole number from 0 to the width less 8 is a wrong command line" {
   spare = each("13", "20", "-1", "9.0", "1e1", "0x9", "some", "9".repeat(30), "")
   expect run_on("{each("write", "compare")} --width 20 --spare {spare}", mondays) == 2
@@ -180,6 +220,7 @@ test "a spare that isn't a whole number from 0 to the width less 8 is a wrong co
 }
 
 test "so is a spare without a width" {
-  expect run_on("{each("write", "compare", "expand")} --spare {each(0, 9)}", "") == 2
+  list = each("", "2027-01-04\n")
+  expect run_on("{each("write", "compare", "expand")} --spare {each(0, 9)}", list) == 2
   expect Stdout.out == ""
 }
