@@ -36,7 +36,7 @@ test "two codes that would fit in one field are joined, and lose an exception th
   expect texts(dates, 37, drafts) == ["20270104-20270201Wm"]
 }
 
-test "they keep that exception if sharing is forbidden, and a series gives the date" {
+test "where sharing is forbidden, joined codes keep the exception for a shared date" {
   pattern = Pattern { unit: :month, interval: 1, slots: [:day_of_month(1)] }
   firsts = Series { first: day_at("2027-09-01"), last: day_at("2028-06-01"), pattern }
   drafts = [Draft { days: firsts.days(), series: [firsts] }, mondays("2027-09-06", "2027-12-27")]
@@ -61,7 +61,7 @@ test "lists leave the spare room, if that takes no more codes than the old write
   expect texts_with_spare("20270101-20270104D", 28, 9) == ["20270101,20270102", "20270103,20270104"]
 }
 
-test "otherwise as few of them as possible use it" {
+test "where lists have to use the spare room, as few of them as possible do" {
   expect texts_with_spare("20270101,20270102", 20, 12) == ["20270101,20270102"]
   expect texts_with_spare("20270101-20270107D", 28, 9)
     == ["20270101,20270102,20270103", "20270104,20270105", "20270106,20270107"]
@@ -73,7 +73,7 @@ test "a series keeps its code and its room when lists use theirs" {
     == ["20270101,20270102,20270103", "20270201-20270215Wm"]
 }
 
-test "unless it has fewer dates than a full list" {
+test "a series with fewer dates than a full list is listed too, when lists use the spare room" {
   drafts = [mondays("2027-02-01", "2027-02-15")]
   expect texts_with_spare("20270101,20270201-20270215Wm", 35, 9, drafts)
     == ["20270101,20270201,20270208,20270215"]

@@ -33,7 +33,7 @@ test "a date that's already stated saves nothing, and needs no exception" {
   expect found.map(each => (each.series.spelling(), each.saving)) == [("20270101-20270108D", 8)]
 }
 
-test "where sharing is forbidden, it needs one" {
+test "where sharing is forbidden, a date that's already stated needs an exception" {
   var chart = Chart.of(pictured("xxxxxxxx"), :forbidden)
   chart.state(Series { first: day_at("2027-01-04"), last: day_at("2027-01-05"), pattern: daily() })
   found = chart.best_stretches(daily(), days_for("xxxxxxxx"))

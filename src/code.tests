@@ -27,7 +27,7 @@ test "a series that's longer than the dates it would replace is left out" {
   expect coded("", [january]) == ""
 }
 
-test "so is one that later series leave too few dates of its own" {
+test "a series is left out if later ones leave it too few dates of its own" {
   spring = mondays("2027-01-25", "2027-03-29")
   expect coded("20270111-20270329Wm", [mondays("2027-01-11", "2027-02-22"), spring])
     == "20270125-20270329Wm,20270111,20270118"
@@ -75,7 +75,7 @@ test "where sharing is forbidden, the later series has an exception for a shared
     == "20270901-20280601M@1,20270906-20271227Wm!20271101"
 }
 
-test "but a series that begins or ends on the shared date is cut back instead" {
+test "where sharing is forbidden, a series that begins or ends on a shared date is cut back" {
   autumn = mondays("2027-09-06", "2027-11-01")
   winter = mondays("2027-11-01", "2028-02-28")
   firsts = firsts_of_months("2027-10-01", "2028-06-01")

@@ -219,7 +219,7 @@ test "a spare that isn't a whole number from 0 to the width less 8 is a wrong co
   expect Stdout.out == ""
 }
 
-test "so is a spare without a width" {
+test "a spare without a width is a wrong command line" {
   list = each("", "2027-01-04\n")
   expect run_on("{each("write", "compare", "expand")} --spare {each(0, 9)}", list) == 2
   expect Stdout.out == ""

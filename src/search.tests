@@ -8,7 +8,7 @@ test "when the effort runs out, the first choice stands" {
   expect Code.of(dates, propose(dates)).text == "20270104-20271231Wmtf,20270106-20271215M@1w@3w"
 }
 
-test "even then, the code is no longer than a series for each season" {
+test "when the effort runs out, the code is still no longer than a series for each season" {
   code = "20270322-20270521Wmwf,20270531-20270804Wmtw"
   expect Code.of(dates_in(code), propose(dates_in(code), effort: 0)).text == code
 }

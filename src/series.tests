@@ -21,13 +21,13 @@ test "a series means to the old reader what it means here" (era: Era, sketch: Sk
   expect series.days() == dates_in(series.spelling()).days
 }
 
-test "so does each slot, over two years" (era: Era, slot: Slot) {
+test "each slot means to the old reader what it means here, over two years" (era: Era, slot: Slot) {
   series = Sketch { from: 0, to: 800, interval: 1, slot, more: [] }.series(era)
   expect series.days() == dates_in(series.spelling()).days
 }
 
 // `days_of` stands in for `Series.days`, which would try millions of days.
-test "so does a series of any interval, anywhere in the calendar" (
+test "any interval means to the old reader what it means here, anywhere in the calendar" (
   a: Day,
   b: Day,
   interval: Interval,

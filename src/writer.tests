@@ -133,7 +133,7 @@ test "a rota takes no more than a series for each period of its cycle that has m
   expect_rota_found(simplified(sketch).series(:present), on, off)
 }
 
-test "so does one whose position some months lack, or whose dates have other positions too" {
+test "a monthly rota is found though some months lack its position, or its dates have others too" {
   (slot, on, off) = each(
     (Slot.last_day, 6, 1),
     (Slot.last_day, 12, 1),
@@ -190,7 +190,7 @@ test "twelve seasons of last Wednesdays take no more than a series for each" {
   expect rewritten(code).size <= 263
 }
 
-test "nor do seasons that are so short that a series for each saves little" {
+test "seasons take no more than a series for each, even if they're so short that it saves little" {
   code = each(
     "20911031-20911231M@L,20920331-20920531M@L,20920930-20921130M@L",
     "20700325-20700527M@Lt,20701028-20701230M@Lt,20710428-20710630M@Lt",
@@ -200,7 +200,7 @@ test "nor do seasons that are so short that a series for each saves little" {
   expect rewritten(code).size <= code.size
 }
 
-test "nor do seasons with several weekdays or positions, or with an interval" {
+test "seasons with several weekdays or positions, or an interval, take no more than a series each" {
   code = each(
     "20271016-20271027Wtws,20271109-20271124Wtws,20271218-20280101Wtws,20280125-20280226Wtws",
     "20270630-20271015M@15@L,20271215-20280315M@15@L,20280815-20290131M@15@L,20290715-20290930M@15@L",
@@ -217,7 +217,7 @@ test "two short seasons get a series each" {
   expect rewritten(code) == code
 }
 
-test "so does a class that changes its weekdays each term, and they stay in one field" {
+test "a class that changes its weekdays each term gets a series for each, in one field" {
   code = "20270322-20270521Wmwf,20270531-20270804Wmtw"
   expect rewritten(code) == code
   expect split_up(code, 43) == [code]
