@@ -1,8 +1,7 @@
 import ./samples {
-  Era, NarrowWidth, Offset, Sketch, dates_in, day_at, disturbed, expect_well_split,
-  gives_a_date_twice,
+  Era, NarrowWidth, Offset, Sketch, dates_in, disturbed, expect_well_split, firsts_of_months,
+  gives_a_date_twice, mondays,
 }
-import ./series { Pattern }
 
 fn texts(dates: Dates, width: Width, drafts: [Draft], sharing: Sharing = :allowed) -> List<Text> {
   split(dates, width, drafts, sharing).map(booking => booking.code.text)
@@ -10,36 +9,31 @@ fn texts(dates: Dates, width: Width, drafts: [Draft], sharing: Sharing = :allowe
 
 fn listing(code: Str) -> Draft { Draft { days: dates_in(code).days } }
 
-fn mondays(first: Str, last: Str) -> Draft {
-  pattern = Pattern { unit: :week, interval: 1, slots: [:weekday(0)] }
-  series = Series { first: day_at(first), last: day_at(last), pattern }
-  Draft { days: series.days(), series: [series] }
-}
+fn stating(series: Series) -> Draft { Draft { days: series.days(), series: [series] } }
 
 test "the dates of a draft that doesn't fit are listed" {
   dates = dates_in("20270104-20270118Wm")
-  drafts = [mondays("2027-01-04", "2027-01-18")]
+  drafts = [stating(mondays("2027-01-04", "2027-01-18"))]
   expect texts(dates, 19, drafts) == ["20270104-20270118Wm"]
   expect texts(dates, 18, drafts) == ["20270104,20270111", "20270118"]
 }
 
 test "a date that two drafts have is left out of the second" {
-  drafts = [listing("20270101,20270118,20270301"), mondays("2027-01-04", "2027-02-01")]
+  drafts = [listing("20270101,20270118,20270301"), stating(mondays("2027-01-04", "2027-02-01"))]
   expect texts(dates_in("20270101,20270104-20270201Wm,20270301"), 28, drafts)
     == ["20270101,20270118,20270301", "20270104-20270201Wm!20270118"]
 }
 
 test "two codes that would fit in one field are joined, and lose an exception that's not needed" {
   dates = dates_in("20270104-20270201Wm")
-  drafts = [listing("20270118"), mondays("2027-01-04", "2027-02-01")]
+  drafts = [listing("20270118"), stating(mondays("2027-01-04", "2027-02-01"))]
   expect texts(dates, 36, drafts) == ["20270104-20270201Wm!20270118", "20270118"]
   expect texts(dates, 37, drafts) == ["20270104-20270201Wm"]
 }
 
 test "where sharing is forbidden, joined codes keep the exception for a shared date" {
-  pattern = Pattern { unit: :month, interval: 1, slots: [:day_of_month(1)] }
-  firsts = Series { first: day_at("2027-09-01"), last: day_at("2028-06-01"), pattern }
-  drafts = [Draft { days: firsts.days(), series: [firsts] }, mondays("2027-09-06", "2027-12-27")]
+  firsts = firsts_of_months("2027-09-01", "2028-06-01")
+  drafts = [stating(firsts), stating(mondays("2027-09-06", "2027-12-27"))]
   code = "20270901-20280601M@1,20270906-20271227Wm"
   expect texts(dates_in(code), 49, drafts, :allowed) == [code]
   expect texts(dates_in(code), 49, drafts, :forbidden) == ["{code}!20271101"]
@@ -68,13 +62,13 @@ test "where lists have to use the spare room, as few of them as possible do" {
 }
 
 test "a series keeps its code and its room when lists use theirs" {
-  drafts = [mondays("2027-02-01", "2027-02-15")]
+  drafts = [stating(mondays("2027-02-01", "2027-02-15"))]
   expect texts_with_spare("20270101-20270103D,20270201-20270215Wm", 28, 9, drafts)
     == ["20270101,20270102,20270103", "20270201-20270215Wm"]
 }
 
 test "a series with fewer dates than a full list is listed too, when lists use the spare room" {
-  drafts = [mondays("2027-02-01", "2027-02-15")]
+  drafts = [stating(mondays("2027-02-01", "2027-02-15"))]
   expect texts_with_spare("20270101,20270201-20270215Wm", 35, 9, drafts)
     == ["20270101,20270201,20270208,20270215"]
 }

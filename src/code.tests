@@ -1,13 +1,9 @@
 import ./old_module { OldModule }
 import ./samples {
-  Era, Offset, Sketch, dates_in, day_at, disturbed, expect_tidy, gives_a_date_twice,
+  Era, Offset, Sketch, dates_in, disturbed, expect_tidy, firsts_of_months, gives_a_date_twice,
+  mondays,
 }
 import ./series { Pattern, Slot }
-
-fn mondays(first: Str, last: Str) -> Series {
-  pattern = Pattern { unit: :week, interval: 1, slots: [:weekday(0)] }
-  Series { first: day_at(first), last: day_at(last), pattern }
-}
 
 fn coded(listed: Str, proposals: [Series]) -> Text { Code.of(dates_in(listed), proposals).text }
 
@@ -62,11 +58,6 @@ test "a series that doesn't begin and end on a meeting of its own is left out" {
 
 fn coded_apart(listed: Str, proposals: [Series]) -> Text {
   Code.of(dates_in(listed), proposals, :forbidden).text
-}
-
-fn firsts_of_months(first: Str, last: Str) -> Series {
-  pattern = Pattern { unit: :month, interval: 1, slots: [:day_of_month(1)] }
-  Series { first: day_at(first), last: day_at(last), pattern }
 }
 
 test "where sharing is forbidden, the later series has an exception for a shared date" {

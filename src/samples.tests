@@ -10,6 +10,16 @@ pub fn dates_in(code: Str) -> Dates {
   Dates.of(OldModule.expand(code).map(date => Day(date.day_number())))
 }
 
+pub fn mondays(first: Str, last: Str) -> Series {
+  pattern = Pattern { unit: :week, interval: 1, slots: [:weekday(0)] }
+  Series { first: day_at(first), last: day_at(last), pattern }
+}
+
+pub fn firsts_of_months(first: Str, last: Str) -> Series {
+  pattern = Pattern { unit: :month, interval: 1, slots: [:day_of_month(1)] }
+  Series { first: day_at(first), last: day_at(last), pattern }
+}
+
 pub type Offset = Int where 0 <= it <= 800
 pub type SmallInterval = Int where 1 <= it <= 13
 

@@ -1,20 +1,13 @@
-#!/usr/bin/env python3
+#!/usr/bin/env -S python3 -B
 """Runs the built program, $PROGRAM, on fifty years of dates of several shapes."""
 
 import collections
-import datetime
-import os
 import random
-import subprocess
-import sys
 
-sys.dont_write_bytecode = True
-sys.path.insert(0, os.path.join(os.path.dirname(__file__), "..", "legacy"))
-import roomcode
+from support import days_from, roomcode, run
 
 rng = random.Random(1)
-START = datetime.date(2000, 1, 1)
-DAYS = [START + datetime.timedelta(days) for days in range(18_263)]
+DAYS = days_from(2000, 18_263)
 
 # Each shape says which days have a meeting, and the most that its code may be of the old length.
 SHAPES = {
@@ -25,12 +18,6 @@ SHAPES = {
     # The search runs out of effort here, and proposes series that later ones have made useless.
     "four days in five": (lambda day: rng.random() < 0.8, 0.25),
 }
-
-
-def run(command, text):
-    return subprocess.run(
-        [os.environ["PROGRAM"], command], input=text, stdout=subprocess.PIPE, text=True, check=True
-    ).stdout
 
 
 def check_terms(code):
@@ -50,11 +37,11 @@ def check_terms(code):
 
 for name, (meets, share) in SHAPES.items():
     lines = [f"{day}\n" for day in DAYS if meets(day)]
-    code = run("write", "".join(lines)).rstrip("\n")
-    assert run("expand", code) == "".join(lines), name
+    code = run(["write"], "".join(lines)).rstrip("\n")
+    assert run(["expand"], code) == "".join(lines), name
     old_length = 9 * len(lines) - 1
     assert len(code) <= share * old_length, (name, len(code), old_length)
     check_terms(code)
 
     rng.shuffle(lines)
-    assert run("compare", "".join(lines)).endswith(f"\nnew {len(code)} {code}\n"), name
+    assert run(["compare"], "".join(lines)).endswith(f"\nnew {len(code)} {code}\n"), name

@@ -1,37 +1,28 @@
-#!/usr/bin/env python3
+#!/usr/bin/env -S python3 -B
 """Runs the built program, $PROGRAM, on years of dates at several widths."""
 
-import datetime
 import os
 import random
-import subprocess
-import sys
 
-sys.dont_write_bytecode = True
-sys.path.insert(0, os.path.join(os.path.dirname(__file__), "..", "legacy"))
-import roomcode
+from support import days_from, roomcode, run
 
-START = datetime.date(2027, 1, 1)
-TEN_YEARS = [START + datetime.timedelta(days) for days in range(3653)]
+TEN_YEARS = days_from(2027, 3653)
 
 
-def run(args, text):
-    """Returns the output, and the processor time, which other work on the machine hardly affects."""
-    before = os.times()
-    output = subprocess.run(
-        [os.environ["PROGRAM"], *args], input=text, stdout=subprocess.PIPE, text=True, check=True
-    ).stdout
-    after = os.times()
-    return output, sum(after[2:4]) - sum(before[2:4])
+def processor_time():
+    """Returns the seconds that the runs have taken. Other work on the machine hardly affects it."""
+    return sum(os.times()[2:4])
 
 
 def split(dates, width, spare=0):
     """Returns the codes, once it has checked the rules in README.md about a width and a spare."""
     text = "".join(f"{date}\n" for date in dates)
     options = ["--width", str(width)] + (["--spare", str(spare)] if spare else [])
-    output, seconds = run(["write", *options], text)
+    before = processor_time()
+    output = run(["write", *options], text)
+    seconds = processor_time() - before
     assert seconds < 10, (len(dates), width, seconds)
-    assert run(["expand"], output)[0] == text
+    assert run(["expand"], output) == text
 
     codes = output.splitlines()
     expanded = [roomcode.expand(code) for code in codes]
