@@ -20,6 +20,10 @@ pub fn firsts_of_months(first: Str, last: Str) -> Series {
   Series { first: day_at(first), last: day_at(last), pattern }
 }
 
+pub const working_days =
+  "20270101-20271231Wmtwrf!20270101!20270118!20270215!20270531!20270618!20270705"
+    + "!20270906!20271011!20271111!20271125!20271126!20271224!20271231"
+
 pub type Offset = Int where 0 <= it <= 800
 pub type SmallInterval = Int where 1 <= it <= 13
 
