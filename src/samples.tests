@@ -1,13 +1,19 @@
 // Builds the dates and the series that other tests use.
 import ./dates { Dates, Day, parse_day }
 import ./old_module { OldModule }
-import ./series { Pattern, Series, Slot }
+import ./periods { Period }
+import ./series { Pattern, Series, Slot, Unit }
 
 pub fn day_at(text: Str) -> Day { parse_day(text) else panic("{text} isn't a date") }
 
 // Returns the dates that the old reader finds in a code.
 pub fn dates_in(code: Str) -> Dates {
   Dates.of(OldModule.expand(code).map(date => Day(date.day_number())))
+}
+
+// Returns the first day of the period that's `count` after the one that holds `day`.
+pub fn start_of_later(unit: Unit, day: Day, count: Int) -> Day {
+  Period.numbered(unit, unit.period_of(day) + count)?.start else panic("that's in the calendar")
 }
 
 pub fn mondays(first: Str, last: Str) -> Series {
@@ -54,6 +60,11 @@ pub fn Sketch.series(self, era: Era) -> Series {
     last: era.day(max(@from, @to)),
     pattern: Pattern { unit, interval: @interval, slots },
   }
+}
+
+// Few drawn monthly sketches have just one position, though most real meetings do.
+pub fn Sketch.with_one_position(self) -> Sketch {
+  if @slot.unit() is :month { Sketch { ..self, more: [] } } else { self }
 }
 
 // How many times a season's pattern comes round, and how many days pass before the next season.

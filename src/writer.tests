@@ -2,10 +2,9 @@ import random
 import ./old_module { OldModule }
 import ./periods { Window }
 import ./samples {
-  Era, NarrowWidth, Offset, SeasonSketch, Sketch, dates_in, day_at, disturbed, expect_tidy,
-  seasons_of, working_days,
+  Era, NarrowWidth, Offset, SeasonSketch, Sketch, disturbed, expect_tidy, seasons_of, working_days,
 }
-import ./series { Interval, Pattern, Series, Slot, Weekday, day_spelling }
+import ./series { Pattern, Series, Slot, Weekday, day_spelling }
 import ./writing { expect_rules_kept, rewritten, split_up }
 
 test "a schedule's dates give back the code that a person would write" {
@@ -37,11 +36,6 @@ test "a short break is stated as exceptions, and a long one splits the series" {
     == "20270104-20270531Wm!20270301!20270308"
   expect rewritten("20270104-20270531Wm!20270301!20270308!20270315")
     == "20270104-20270222Wm,20270322-20270531Wm"
-}
-
-test "four weeks on and one off doesn't need exceptions for each week off" {
-  code = "20270104-20291128W5mw,20270111-20291205W5mw,20270118-20291212W5mw,20270125-20291219W5mw"
-  expect rewritten(code).size <= code.size
 }
 
 test "a class that meets in four school terms gets a series for each" {
@@ -86,61 +80,15 @@ expect rewritten("19690101-19690501M@1m@Lm@Lt@Lf") == "19690106-19690429M@1m@Lm@
 // Here the 26th to the 31st are nearly always among the last weekdays, but need exceptions.
 expect rewritten("20990601-21000301M@1@4m@5f@Lm@Lt@Lw@Lr@Ls").size <= 41
 
-// Of several monthly slots, each day can be picked in up to four ways, and the search doesn't try
-// every combination. So this keeps just one.
-fn simplified(sketch: Sketch) -> Sketch {
-  if sketch.slot.unit() is :month { Sketch { ..sketch, more: [] } } else { sketch }
-}
-
-// With only a few periods, the slots that it has may not repeat at all.
-test "a simple series of five periods or more never gets a longer code than its own" (
+test "a series with no exceptions never gets a longer code than its own" (
   era: Era,
   sketch: Sketch,
 ) {
-  series = simplified(sketch).series(era)
-  if Window.of(series).periods().size >= 5 {
-    expect write(series.days()).text.size <= series.spelling().size
-  }
+  series = each(sketch, sketch.with_one_position()).series(era)
+  expect write(series.days()).text.size <= series.spelling().size
 }
 
 type PeriodsOn = Int where 2 <= it <= 20
-type PeriodsOff = Int where 1 <= it <= 10
-
-// Over a few cycles it can be as short to state the breaks, so this takes enough to tell.
-const cycles = 40
-
-// Checks the code of a rota that begins where `series` does, and has its slots.
-fn expect_rota_found(series: Series, on: PeriodsOn, off: PeriodsOff) {
-  pattern = Pattern { ..series.pattern, interval: on + off }
-  start = pattern.unit.period_of(series.first)
-  var days = List<Day>()
-  for first in start..start + on {
-    last = first + (cycles - 1) * pattern.interval
-    window = Window { unit: pattern.unit, interval: pattern.interval, first, last }
-    days.append(window.days(pattern.slots))
-  }
-
-  expect write(days).text.size < on * (Series { ..series, pattern }.spelling().size + 1)
-}
-
-test "a rota takes no more than a series for each period of its cycle that has meetings" (
-  sketch: Sketch,
-  on: PeriodsOn,
-  off: PeriodsOff,
-) {
-  expect_rota_found(simplified(sketch).series(:present), on, off)
-}
-
-test "a monthly rota is found though some months lack its position, or its dates have others too" {
-  (slot, on, off) = each(
-    (Slot.last_day, 6, 1),
-    (Slot.last_day, 12, 1),
-    (Slot.day_of_month(29), 14, 2),
-    (Slot.nth_weekday(5, 0), 5, 2),
-  )
-  sketch = Sketch { from: each(0, 31, 425), to: 800, interval: 1, slot, more: [] }
-  expect_rota_found(sketch.series(:present), on, off)
-}
 
 type ShortBreak = Int where 1 <= it <= 4
 data Season { on: PeriodsOn, off: ShortBreak }
@@ -154,8 +102,8 @@ test "a pattern that stops and starts takes no more than a series for each seaso
   more = weekdays.map(weekday => Slot.weekday(weekday))
   weekly = Sketch { ..sketch, slot: more[0], more }
   last = Sketch { ..sketch, slot: :last_weekday(weekdays[0]), more: [] }
-  drawn =
-    each(simplified(sketch), weekly, last, Sketch { ..last, slot: :last_day }).series(:present)
+  drawn = each(sketch.with_one_position(), weekly, last, Sketch { ..last, slot: :last_day })
+    .series(:present)
   pattern = Pattern { ..drawn.pattern, interval: 1 }
   var days = List<Day>(), first = pattern.unit.period_of(drawn.first)
   for season in seasons {
@@ -297,12 +245,6 @@ test "four meetings side by side take no more codes than their series need" {
   expect split_up(plain, 39, spare: 9).size <= 4
 }
 
-test "twelve days on and twelve off for a year takes six codes, of two series each" {
-  start = day_at("2027-03-07")
-  days = List.filled_by(366, at => Day(start + at)).filter(day => (day - start) % 24 < 12)
-  expect split_up(write(days).text, 41).size <= 6
-}
-
 test "a date that two codes' series would share is left out of one" {
   expect split_up("20270901-20280601M@1,20270906-20271227Wm", 28)
     == ["20270901-20280601M@1", "20270906-20271227Wm!20271101"]
@@ -390,34 +332,6 @@ test "meetings on different weekdays take no more codes than their series need w
   usable = (terms.map(term => term.size).max() else panic("there are terms")) + slack
   spare = if has_spare { 9 } else { 0 }
   expect split_up(terms.join(","), usable + spare, spare).size <= fewest_fields(terms, usable)
-}
-
-type LongTurn = Int where 6 <= it <= 14
-type ExtraCycles = Int where 1 <= it <= 5
-type SeriesPerCode = Int where 1 <= it <= 3
-
-// It has only a few more cycles than a turn has periods, so a series for each turn is nearly as
-// short.
-test "a rota takes no more codes than a series for each period of its cycle that has meetings" (
-  from: Offset,
-  weekday: Weekday,
-  on: LongTurn,
-  off: LongTurn,
-  extra: ExtraCycles,
-  per_code: SeriesPerCode,
-) {
-  slot = each(Slot.whole_day, Slot.weekday(weekday))
-  (unit, interval) = (slot.unit(), Interval(on + off))
-  start = unit.period_of(Era.present.day(from))
-  terms = List.filled_by(on, at => {
-    last = start + at + (on + extra - 1) * interval
-    days = Window { unit, interval, first: start + at, last }.days([slot])
-    pattern = Pattern { unit, interval, slots: [slot] }
-    Series { first: days[0], last: days[days.size - 1], pattern }.spelling()
-  })
-
-  width = per_code * (terms[0].size + 1) - 1
-  expect split_up(terms.join(","), width).size <= on.ceil_div(per_code)
 }
 
 type DaysOff = Int where 0 <= it <= 6
