@@ -67,30 +67,6 @@ pub fn Sketch.with_one_position(self) -> Sketch {
   if @slot.unit() is :month { Sketch { ..self, more: [] } } else { self }
 }
 
-// How many times a season's pattern comes round, and how many days pass before the next season.
-pub type Rounds = Int where 1 <= it <= 8
-pub type Pause = Int where 0 <= it <= 90
-pub data SeasonSketch { rounds: Rounds, cut_short: Pause, pause: Pause }
-
-// Returns a series for each season, one after another. They take the patterns in turn.
-pub fn seasons_of(patterns: [Pattern], sketches: [SeasonSketch], from: Day) -> List<Series> {
-  var seasons = List<Series>(), first = from
-  for at, sketch in sketches {
-    pattern = patterns[at % patterns.size]
-    round = pattern.interval * match pattern.unit {
-      :week => 7
-      :month => 30
-      :day => 1
-    }
-
-    last = first + sketch.rounds * round - sketch.cut_short % round
-    seasons.push(Series { first, last, pattern })
-    first = last + 1 + sketch.pause
-  }
-
-  seasons
-}
-
 // Returns the days of some series, with a few added and a few dropped, in no order.
 pub fn disturbed(era: Era, series: [Series], added: [Offset], dropped: [Offset]) -> List<Day> {
   var days = series.flat_map(one => one.days()) + added.map(offset => era.day(offset))

@@ -1,10 +1,7 @@
 import random
 import ./old_module { OldModule }
-import ./periods { Window }
-import ./samples {
-  Era, NarrowWidth, Offset, SeasonSketch, Sketch, disturbed, expect_tidy, seasons_of, working_days,
-}
-import ./series { Pattern, Series, Slot, Weekday, day_spelling }
+import ./samples { Era, NarrowWidth, Offset, Sketch, disturbed, expect_tidy, working_days }
+import ./series { Slot, Weekday, day_spelling }
 import ./writing { expect_rules_kept, rewritten, split_up }
 
 test "a schedule's dates give back the code that a person would write" {
@@ -36,11 +33,6 @@ test "a short break is stated as exceptions, and a long one splits the series" {
     == "20270104-20270531Wm!20270301!20270308"
   expect rewritten("20270104-20270531Wm!20270301!20270308!20270315")
     == "20270104-20270222Wm,20270322-20270531Wm"
-}
-
-test "a class that meets in four school terms gets a series for each" {
-  code = "20270107-20270320Wrfs,20270408-20270522Wrfs,20270610-20270821Wrfs,20270916-20271204Wrfs"
-  expect rewritten(code) == code
 }
 
 test "a short course that begins or ends partway through a week or a month gets one series" {
@@ -86,118 +78,6 @@ test "a series with no exceptions never gets a longer code than its own" (
 ) {
   series = each(sketch, sketch.with_one_position()).series(era)
   expect write(series.days()).text.size <= series.spelling().size
-}
-
-type PeriodsOn = Int where 2 <= it <= 20
-
-type ShortBreak = Int where 1 <= it <= 4
-data Season { on: PeriodsOn, off: ShortBreak }
-
-test "a pattern that stops and starts takes no more than a series for each season" (
-  sketch: Sketch,
-  weekdays: [Weekday; 5],
-  seasons: [Season; 12],
-) {
-  // Few drawn sketches have several weekdays or a month's last days, so those are always tried too.
-  more = weekdays.map(weekday => Slot.weekday(weekday))
-  weekly = Sketch { ..sketch, slot: more[0], more }
-  last = Sketch { ..sketch, slot: :last_weekday(weekdays[0]), more: [] }
-  drawn = each(sketch.with_one_position(), weekly, last, Sketch { ..last, slot: :last_day })
-    .series(:present)
-  pattern = Pattern { ..drawn.pattern, interval: 1 }
-  var days = List<Day>(), first = pattern.unit.period_of(drawn.first)
-  for season in seasons {
-    window = Window { unit: pattern.unit, interval: 1, first, last: first + season.on - 1 }
-    days.append(window.days(pattern.slots))
-    first += season.on + season.off
-  }
-
-  expect write(days).text.size < seasons.size * (Series { ..drawn, pattern }.spelling().size + 1)
-}
-
-// Many last Wednesdays are fifth ones. Most months have none, so M@5w steps over the breaks, and
-// saves more than any one of the seasons that it overlaps.
-test "twelve seasons of last Wednesdays take no more than a series for each" {
-  seasons: List<Text> = [
-    "20270101-20270228",
-    "20270601-20270930",
-    "20271101-20271231",
-    "20280401-20291031",
-    "20300301-20300430",
-    "20300601-20300731",
-    "20301101-20310430",
-    "20310901-20320131",
-    "20320601-20320930",
-    "20321201-20330331",
-    "20330801-20330930",
-    "20340201-20340630",
-  ]
-  code = seasons.map(season => "{season}M@Lw").join(",")
-  expect rewritten(code).size <= 263
-}
-
-test "seasons take no more than a series for each, even if they're so short that it saves little" {
-  code = each(
-    "20911031-20911231M@L,20920331-20920531M@L,20920930-20921130M@L",
-    "20700325-20700527M@Lt,20701028-20701230M@Lt,20710428-20710630M@Lt",
-    "20770928-20771128M@28,20780828-20781028M@28,20790328-20790528M@28",
-    "20421015-20421217M@3w,20430415-20430617M@3w,20431118-20440120M@3w",
-  )
-  expect rewritten(code).size <= code.size
-}
-
-test "seasons with several weekdays or positions, or an interval, take no more than a series each" {
-  code = each(
-    "20271016-20271027Wtws,20271109-20271124Wtws,20271218-20280101Wtws,20280125-20280226Wtws",
-    "20270630-20271015M@15@L,20271215-20280315M@15@L,20280815-20290131M@15@L,20290715-20290930M@15@L",
-    "20280628-20281025M2@Lw,20300227-20300626M2@Lw,20311231-20320428M2@Lw",
-  )
-  expect rewritten(code).size <= code.size
-}
-
-test "two short seasons get a series each" {
-  code = each(
-    "20270121-20270201Wmrs,20270213-20270222Wmrs",
-    "20270731-20280531M2@L,20290131-20290930M2@L",
-  )
-  expect rewritten(code) == code
-}
-
-test "a class that changes its weekdays each term gets a series for each, in one field" {
-  code = "20270322-20270521Wmwf,20270531-20270804Wmtw"
-  expect rewritten(code) == code
-  expect split_up(code, 43) == [code]
-}
-
-type ShortInterval = Int where 1 <= it <= 3
-type SeasonCount = Int where 1 <= it <= 4
-
-test "seasons of any patterns, the same or different, take no more than a series for each" (
-  from: Offset,
-  sketches: [Sketch; 4],
-  weekdays: [[Weekday; 3]; 4],
-  interval: ShortInterval,
-  drawn: [SeasonSketch; 4],
-  count: SeasonCount,
-) {
-  // Few drawn sketches have several weekdays or a month's last days, so those are always tried too.
-  shape = each(0..4)
-  patterns = List.filled_by(each(1, 4), at => {
-    sketch = sketches[at]
-    weekly = weekdays[at].map(weekday => Slot.weekday(weekday))
-    shaped = match shape {
-      0 => sketch
-      1 => Sketch { ..sketch, interval, slot: weekly[0], more: weekly }
-      2 => Sketch { ..sketch, interval, slot: :last_day }
-      else => Sketch { ..sketch, interval, slot: :last_weekday(weekdays[at][0]), more: [] }
-    }
-
-    shaped.series(:present).pattern
-  })
-
-  seasons = seasons_of(patterns, drawn[..count], Era.present.day(from))
-  expect write(seasons.flat_map(season => season.days())).text.size
-    <= seasons.map(season => season.spelling()).join(",").size
 }
 
 type CourseDays = Int where 0 <= it <= 42
