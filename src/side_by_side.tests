@@ -1,5 +1,8 @@
+import random
 import ./booking
 import ./samples { Era, NarrowWidth, Offset, Sketch, dates_in, disturbed }
+import ./series { Weekday, day_spelling }
+import ./writing { split_up }
 
 fn codes(code: Str, width: Width) -> List<Text> {
   dates = dates_in(code)
@@ -40,4 +43,77 @@ test "the codes are no more, and no longer, than they were priced" (
 
   texts = booking.split(dates, width, layout.drafts, :forbidden).map(each => each.code.text)
   expect texts.size <= layout.drafts.size and texts.sum(text => text.size + 1) <= layout.cost
+}
+
+// The tests from here on run the whole writer.
+
+test "a weekly meeting and a monthly one beside it get a code each" {
+  expect split_up("20270106-20271229Ww,20270108-20271224M@2f@4f", 25)
+    == ["20270106-20271229Ww", "20270108-20271224M@2f@4f"]
+}
+
+test "four meetings side by side take no more codes than their series need" {
+  with_days_off = "20270102-20311227Ws!20271002!20300803,20270114-20311225M@2r@4r"
+    + ",20270125-20311222M@4m!20310224,20270205-20311226Wf"
+  expect split_up(with_days_off, 50).size <= 3
+  expect split_up(with_days_off, 60).size <= 2
+
+  plain = "20270104-20281218W2m,20270105-20281226Wt,20270120-20281220W2w,20270305-20281215M@1f@3f"
+  expect split_up(plain, 30).size <= 4
+  expect split_up(plain, 39, spare: 9).size <= 4
+}
+
+type Week = Int where 1 <= it <= 6  // which of a month's Mondays, say, or 6 for the last
+type Rhythm = weekly | fortnightly | monthly([Week; 3])
+data Meeting { rhythm: Rhythm, from: Offset, to: Offset, days_off: [Offset?; 2] }
+
+// Returns the series that a person would write, with its exceptions.
+fn Meeting.term(self, weekdays: [Weekday]) -> Text {
+  slots = weekdays.flat_map(day => match @rhythm {
+    :weekly | :fortnightly => [Slot.weekday(day)].map(slot => slot)
+    :monthly(weeks) => weeks.map(week => {
+      if week == 6 { Slot.last_weekday(day) } else { Slot.nth_weekday(week, day) }
+    })
+  })
+
+  interval = if @rhythm is :fortnightly { 2 } else { 1 }
+  sketch = Sketch { from: @from % 200, to: 800 - @to % 400, interval, slot: slots[0], more: slots }
+  series = sketch.series(:present)
+  days = series.days()
+  days_off = @days_off.filter_map(offset => days.get(try offset))
+  series.spelling() + days_off.map(day => "!{day_spelling(day)}").join("")
+}
+
+// Tries each term in each field. `rooms` has what's left of those that are begun.
+fn fewest_fields(terms: [Text], width: Int, rooms: [Int] = []) -> Int {
+  term = terms.first() else return rooms.size
+  var fewest = fewest_fields(terms[1..], width, rooms + [width - term.size])
+  for at, room in rooms {
+    if ",{term}".size > room { continue }
+    fuller = rooms[..at] + [room - ",{term}".size] + rooms[at + 1..]
+    fewest = min(fewest, fewest_fields(terms[1..], width, fuller))
+  }
+
+  fewest
+}
+
+type MeetingCount = Int where 2 <= it <= 4
+type Slack = Int where 0 <= it <= 40
+
+test "meetings on different weekdays take no more codes than their series need when kept whole" (
+  meetings: [Meeting; 4],
+  count: MeetingCount,
+  seed: u64,
+  slack: Slack,
+  has_spare: Bool,
+) {
+  var weekdays = List.filled_by(7, at => Weekday(at)), rng = random.new(seed)
+  rng.shuffle(edit weekdays)
+  terms = List.filled_by(count, at => {
+    meetings[at].term(weekdays[2 * at..].first_items(rng.between(1, 2)))
+  })
+
+  usable = (terms.map(term => term.size).max() else panic("there are terms")) + slack
+  spare = if has_spare { 9 } else { 0 }
+  expect split_up(terms.join(","), usable + spare, spare).size <= fewest_fields(terms, usable)
 }

@@ -1,8 +1,10 @@
+// Tests whole codes, with no width. Seasons, rotas, splits, meetings side by side and spares each
+// have a file of their own.
 import random
 import ./old_module { OldModule }
-import ./samples { Era, NarrowWidth, Offset, Sketch, disturbed, expect_tidy, working_days }
-import ./series { Slot, Weekday, day_spelling }
-import ./writing { expect_rules_kept, rewritten, split_up }
+import ./samples { Era, Offset, Sketch, disturbed, expect_tidy }
+import ./series { Slot, Weekday }
+import ./writing { rewritten }
 
 test "a schedule's dates give back the code that a person would write" {
   code = each(
@@ -95,147 +97,4 @@ test "a short weekly course, with a day off or none, never gets a longer code th
   days_off: List<Offset> = if day_off is some(offset) { [offset] } else { [] }
   days = disturbed(era, [course], [], days_off)
   expect write(days).text.size <= course.spelling().size + "!YYYYMMDD".size * days_off.size
-}
-
-test "a series with too many exceptions is cut into shorter ones" {
-  expect split_up(working_days, 80).size == 2
-}
-
-test "patterns that run side by side stay patterns" {
-  rota = "20270101-20271231D8,20270102-20271231D8,20270103-20271231D8,20270104-20271231D8"
-  expect split_up(rota, 40)
-    == ["20270101-20271227D8,20270102-20271228D8", "20270103-20271229D8,20270104-20271230D8"]
-  expect split_up("20270104-20270414W2mw,20270112-20270422W2tr", 21)
-    == ["20270104-20270414W2mw", "20270112-20270422W2tr"]
-}
-
-test "a weekly meeting and a monthly one beside it get a code each" {
-  expect split_up("20270106-20271229Ww,20270108-20271224M@2f@4f", 25)
-    == ["20270106-20271229Ww", "20270108-20271224M@2f@4f"]
-}
-
-test "four meetings side by side take no more codes than their series need" {
-  with_days_off = "20270102-20311227Ws!20271002!20300803,20270114-20311225M@2r@4r"
-    + ",20270125-20311222M@4m!20310224,20270205-20311226Wf"
-  expect split_up(with_days_off, 50).size <= 3
-  expect split_up(with_days_off, 60).size <= 2
-
-  plain = "20270104-20281218W2m,20270105-20281226Wt,20270120-20281220W2w,20270305-20281215M@1f@3f"
-  expect split_up(plain, 30).size <= 4
-  expect split_up(plain, 39, spare: 9).size <= 4
-}
-
-test "a date that two codes' series would share is left out of one" {
-  expect split_up("20270901-20280601M@1,20270906-20271227Wm", 28)
-    == ["20270901-20280601M@1", "20270906-20271227Wm!20271101"]
-}
-
-test "the exception for a shared date goes to the series that has room for it" {
-  expect split_up("20270901-20280301M@1,20270906-20280502W2mt", 29)
-    == ["20270901-20280301M@1!20271101", "20270906-20280502W2mt"]
-}
-
-test "a pattern that's too long for the field is shared among several series" {
-  expect split_up("20270101-20271231Wmwf", 19)
-    == ["20270101-20271231Wf", "20270104-20271227Wm", "20270106-20271229Ww"]
-  expect split_up("20270101-20271231Wmtwrf", 20).size == 3
-  expect split_up("20270101-20271231M@1@15@L", 22).size == 2
-}
-
-test "a field that's too narrow for the whole code's series gets others" {
-  expect split_up("20270104-20270122Wmtwrf", 18)
-    == ["20270104-20270108D", "20270111-20270115D", "20270118-20270122D"]
-  expect split_up("20270405-20270705M@1m,20270410-20271009M@2s", 21)
-    == ["20270405-20270705M@1m", "20270410-20271009M@2s"]
-}
-
-test "weekdays are grouped so that their exceptions fit" {
-  expect split_up("20270101-20271231Wmtwf!20270315!20270616", 29).size == 2
-}
-
-// The search once panicked here, on a series that it had left with no days.
-expect split_up(
-  "20270101-20270923D5!20270210!20270918,20271003-20280624D5!20271202!20280111",
-  37,
-).size == 2
-
-type Week = Int where 1 <= it <= 6  // which of a month's Mondays, say, or 6 for the last
-type Rhythm = weekly | fortnightly | monthly([Week; 3])
-data Meeting { rhythm: Rhythm, from: Offset, to: Offset, days_off: [Offset?; 2] }
-
-// Returns the series that a person would write, with its exceptions.
-fn Meeting.term(self, weekdays: [Weekday]) -> Text {
-  slots = weekdays.flat_map(day => match @rhythm {
-    :weekly | :fortnightly => [Slot.weekday(day)].map(slot => slot)
-    :monthly(weeks) => weeks.map(week => {
-      if week == 6 { Slot.last_weekday(day) } else { Slot.nth_weekday(week, day) }
-    })
-  })
-
-  interval = if @rhythm is :fortnightly { 2 } else { 1 }
-  sketch = Sketch { from: @from % 200, to: 800 - @to % 400, interval, slot: slots[0], more: slots }
-  series = sketch.series(:present)
-  days = series.days()
-  days_off = @days_off.filter_map(offset => days.get(try offset))
-  series.spelling() + days_off.map(day => "!{day_spelling(day)}").join("")
-}
-
-// Tries each term in each field. `rooms` has what's left of those that are begun.
-fn fewest_fields(terms: [Text], width: Int, rooms: [Int] = []) -> Int {
-  term = terms.first() else return rooms.size
-  var fewest = fewest_fields(terms[1..], width, rooms + [width - term.size])
-  for at, room in rooms {
-    if ",{term}".size > room { continue }
-    fuller = rooms[..at] + [room - ",{term}".size] + rooms[at + 1..]
-    fewest = min(fewest, fewest_fields(terms[1..], width, fuller))
-  }
-
-  fewest
-}
-
-type MeetingCount = Int where 2 <= it <= 4
-type Slack = Int where 0 <= it <= 40
-
-test "meetings on different weekdays take no more codes than their series need when kept whole" (
-  meetings: [Meeting; 4],
-  count: MeetingCount,
-  seed: u64,
-  slack: Slack,
-  has_spare: Bool,
-) {
-  var weekdays = List.filled_by(7, at => Weekday(at)), rng = random.new(seed)
-  rng.shuffle(edit weekdays)
-  terms = List.filled_by(count, at => {
-    meetings[at].term(weekdays[2 * at..].first_items(rng.between(1, 2)))
-  })
-
-  usable = (terms.map(term => term.size).max() else panic("there are terms")) + slack
-  spare = if has_spare { 9 } else { 0 }
-  expect split_up(terms.join(","), usable + spare, spare).size <= fewest_fields(terms, usable)
-}
-
-type DaysOff = Int where 0 <= it <= 6
-
-test "a weekly series takes no more codes than cutting it at each exception that doesn't fit" (
-  weekdays: [Weekday; 3],
-  dropped: [Offset; 12],
-  per_code: DaysOff,
-) {
-  more = weekdays.map(weekday => Slot.weekday(weekday))
-  series = Sketch { from: 0, to: 800, interval: 1, slot: more[0], more }.series(:present)
-  days = disturbed(:present, [series], [], dropped)
-  width = series.spelling().size + "!YYYYMMDD".size * per_code
-  expect write_fields(days, Capacity { width }).size <= (dropped.size + 1).ceil_div(per_code + 1)
-}
-
-test "any schedule's codes keep the rules for a width, and are the same in any order" (
-  era: Era,
-  sketches: [Sketch; 3],
-  added: List<Offset>,
-  dropped: List<Offset>,
-  width: NarrowWidth,
-  seed: u64,
-) {
-  days = disturbed(era, sketches.map(sketch => sketch.series(era)), added, dropped)
-  expect_rules_kept(days, width, spare: 0, seed: seed)
 }

@@ -7,7 +7,7 @@ import ./writer { write, write_fields }
 
 pub fn rewritten(code: Str) -> Text { write(dates_in(code).days).text }
 
-pub fn codes_for(days: [Day], capacity: Capacity) -> List<Text> {
+fn codes_for(days: [Day], capacity: Capacity) -> List<Text> {
   write_fields(days, capacity).map(each => each.code.text)
 }
 
