@@ -26,20 +26,12 @@ pub fn write_fields(listed: [Day], capacity: Capacity?) -> List<Booking> {
     every each in result { each.code.text.size <= limit.width }
   }
 
+  // With 9 to spare an exception always fits, so a cancellation never means booking again.
   claim if capacity is some(limit) { series_leave_room(result, limit) }
 
   // With a spare, a meeting that's taken out of one term is gone, since no other term gives it.
   claim if capacity is some(limit) and limit.spare > 0 {
     every each in result { each.code.shares_no_date() }
-  }
-
-  // A cancellation never means entering the booking again.
-  claim if capacity is some(limit) and limit.spare >= 9 {
-    every each in result {
-      every term in each.code.terms {
-        if term is :repeating(_, _) { each.code.text.size + "!YYYYMMDD".size <= limit.width }
-      }
-    }
   }
 
   // A code that leaves the room is left as it is, unless there's a spare and it shares a date.
@@ -97,14 +89,7 @@ pub proof fn spare_narrows_the_field(listed: [Day], limit: Capacity) {
   }
 }
 
-// Neither the order of the dates nor their repeats make any difference to the code.
-pub proof fn order_is_ignored(a: [Day], b: [Day]) {
-  require every day: Day { a.has(day) == b.has(day) }
-  claim if write(a) returns first and write(b) returns second { first.text == second.text }
-
-  same_members_sorted(Dates.of(a).days, Dates.of(b).days, (x, y) => x < y)
-}
-
+// Neither the order of the dates nor their repeats make any difference, with a width or without.
 pub proof fn order_is_ignored_at_any_width(a: [Day], b: [Day], capacity: Capacity?) {
   require every day: Day { a.has(day) == b.has(day) }
   claim if write_fields(a, capacity) returns first and write_fields(b, capacity) returns second {
