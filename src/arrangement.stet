@@ -4,9 +4,8 @@
 import random { Rng }
 import ./booking { Draft }
 import ./chart { series_cost }
-import ./code { Sharing }
 import ./dates { Dates }
-import ./field { Width }
+import ./field { Capacity, Width }
 import ./layout { Layout }
 import ./periods { Window, days_of }
 import ./search
@@ -20,17 +19,18 @@ const max_tries = 2_000
 const max_effort = 10_000_000
 
 // `whole` are the series of the code that didn't fit, or shared a date.
-pub fn propose(dates: Dates, width: Width, whole: [Series], sharing: Sharing) -> List<Draft> {
+pub fn propose(dates: Dates, capacity: Capacity, whole: [Series]) -> List<Draft> {
+  width = capacity.usable()
   if width < "YYYYMMDD-YYYYMMDDD".size { return [] }  // No series fits.
 
   spares = search.all_candidates(dates).map(series => as_weekly(series))
   longest_first = whole.sorted_by(series => -days_of(series).size)
-  var current = Layout.of(dates, width, narrowed(longest_first + spares, width), sharing)
+  var current = Layout.of(dates, capacity, narrowed(longest_first + spares, width))
   var best = copy current, effort = 0
   var shuffler = Shuffler { dates, width, whole, spares, rng: random.new(0) }
   for _ in 0..max_tries {
     if effort > max_effort { break }
-    layout = Layout.of(dates, width, shuffler.varied(current.used), sharing)
+    layout = Layout.of(dates, capacity, shuffler.varied(current.used))
     effort += layout.effort
     if score(layout) < score(best) { best = layout }
 
@@ -41,7 +41,7 @@ pub fn propose(dates: Dates, width: Width, whole: [Series], sharing: Sharing) ->
   // A rota's series only pay when they all replace the others, which a small change seldom does.
   for unit in Unit.all {
     rota = search.rota(dates, unit).map(series => as_weekly(series))
-    layout = Layout.of(dates, width, narrowed(rota, width), sharing)
+    layout = Layout.of(dates, capacity, narrowed(rota, width))
     if score(layout) < score(best) { best = layout }
   }
 

@@ -77,21 +77,22 @@ pub spec fn are_in_order(bookings: [Booking]) -> Bool {
   }
 }
 
-// Returns the bookings in the order of their earliest dates.
-pub fn split(dates: Dates, width: Width, drafts: [Draft], sharing: Sharing) -> List<Booking> {
+// Returns bookings that all leave the spare room, in the order of their earliest dates.
+pub fn split(dates: Dates, capacity: Capacity, drafts: [Draft]) -> List<Booking> {
   claim every day: Day { times_booked(result, day) == Int(dates.days.has(day)) }
-  claim all_fit(result, width)
-  claim result.size <= dates.days.size.ceil_div(dates_that_fit(width))
-  claim no_two_fit(result, width)
+  claim all_fit(result, capacity.usable())
+  claim result.size <= dates.days.size.ceil_div(dates_that_fit(capacity.usable()))
+  claim no_two_fit(result, capacity.usable())
   claim are_in_order(result)
-  claim if sharing is :forbidden { none_shares_a_date(result) }
+  claim if capacity.spare > 0 { none_shares_a_date(result) }
 
-  var bookings = from_drafts(dates, width, drafts, sharing)
+  width = capacity.usable()
+  var bookings = from_drafts(dates, capacity, drafts)
   if bookings.size > dates.days.size.ceil_div(dates_that_fit(width)) {
     bookings = listed(dates.days, width)
   }
 
-  join_short_ones(edit bookings, Capacity { width }, sharing)
+  join_short_ones(edit bookings, capacity)
   bookings.sort_by(booking => booking.dates.days[0])
   bookings
 }
@@ -138,17 +139,18 @@ pub fn few_enough(take roomy: List<Booking>, dates: Dates, capacity: Capacity) -
   }
 
   bookings.append(listed_within(unbooked.keys().sorted(), capacity, most - bookings.size))
-  join_short_ones(edit bookings, capacity, capacity.sharing())
+  join_short_ones(edit bookings, capacity)
   bookings.sort_by(booking => booking.dates.days[0])
   bookings
 }
 
 // Gives each date to the first draft that has it and fits, and lists the dates that are left.
-fn from_drafts(dates: Dates, width: Width, drafts: [Draft], sharing: Sharing) -> List<Booking> {
+fn from_drafts(dates: Dates, capacity: Capacity, drafts: [Draft]) -> List<Booking> {
   claim every day: Day { times_booked(result, day) == Int(dates.days.has(day)) }
-  claim all_fit(result, width)
-  claim if sharing is :forbidden { none_shares_a_date(result) }
+  claim all_fit(result, capacity.usable())
+  claim if capacity.spare > 0 { none_shares_a_date(result) }
 
+  width = capacity.usable()
   var bookings = List<Booking>(), unbooked = Set.of(dates.days)
   for draft in drafts {
     invariant every day: Day {
@@ -157,7 +159,8 @@ fn from_drafts(dates: Dates, width: Width, drafts: [Draft], sharing: Sharing) ->
 
     invariant all_fit(bookings, width)
 
-    booking = Booking.of(draft.days.filter(day => unbooked.has(day)), draft.series, sharing)
+    days = draft.days.filter(day => unbooked.has(day))
+    booking = Booking.of(days, draft.series, capacity.sharing())
     if booking.fits(width) {
       remove_each(edit unbooked, booking.dates.days)
       bookings.push(booking)
@@ -216,7 +219,7 @@ fn listed_within(days: [Day], capacity: Capacity, most: Int) -> List<Booking> {
 
 // Joins the two shortest codes, for as long as they'd leave the spare room with a comma between
 // them.
-fn join_short_ones(edit bookings: List<Booking>, capacity: Capacity, sharing: Sharing) {
+fn join_short_ones(edit bookings: List<Booking>, capacity: Capacity) {
   proved require all_fit(bookings, capacity.width), series_leave_room(bookings, capacity)
   proved require every day: Day { times_booked(bookings, day) <= 1 }
   claim every day: Day {
@@ -224,11 +227,10 @@ fn join_short_ones(edit bookings: List<Booking>, capacity: Capacity, sharing: Sh
   }
 
   claim all_fit(bookings, capacity.width) and series_leave_room(bookings, capacity)
+  claim if all_fit(old bookings, capacity.usable()) { all_fit(bookings, capacity.usable()) }
   claim no_two_fit(bookings, capacity.usable())
   claim bookings.size <= (old bookings).size
-  claim if sharing is :forbidden and none_shares_a_date(old bookings) {
-    none_shares_a_date(bookings)
-  }
+  claim if capacity.spare > 0 and none_shares_a_date(old bookings) { none_shares_a_date(bookings) }
 
   width = capacity.usable()
   while bookings.size > 1 {
@@ -238,7 +240,8 @@ fn join_short_ones(edit bookings: List<Booking>, capacity: Capacity, sharing: Sh
     if a.code.text.size + 1 + b.code.text.size > width { return }
 
     // The joined code is written afresh, since one's dates may be the other's exceptions.
-    joined = Booking.of(a.dates.days + b.dates.days, a.code.series() + b.code.series(), sharing)
+    proposals = a.code.series() + b.code.series()
+    joined = Booking.of(a.dates.days + b.dates.days, proposals, capacity.sharing())
     if not joined.fits(width) { panic("joining two codes adds no more than a comma") }
     bookings.truncate(bookings.size - 2)
     bookings.push(joined)

@@ -1,10 +1,10 @@
 import ./samples {
-  Era, NarrowWidth, Offset, Sketch, dates_in, disturbed, expect_well_split, firsts_of_months,
-  gives_a_date_twice, mondays,
+  Era, NarrowWidth, Offset, Sketch, capacity_for, dates_in, disturbed, expect_well_split,
+  firsts_of_months, gives_a_date_twice, mondays,
 }
 
 fn texts(dates: Dates, width: Width, drafts: [Draft], sharing: Sharing = :allowed) -> List<Text> {
-  split(dates, width, drafts, sharing).map(booking => booking.code.text)
+  split(dates, capacity_for(width, sharing), drafts).map(booking => booking.code.text)
 }
 
 fn listing(code: Str) -> Draft { Draft { days: dates_in(code).days } }
@@ -47,8 +47,8 @@ test "drafts that take more codes than the old writer needs are dropped" {
 
 fn texts_with_spare(code: Str, width: Width, spare: Size, drafts: [Draft] = []) -> List<Text> {
   dates = dates_in(code)
-  roomy = split(dates, width - spare, drafts, :forbidden)
-  few_enough(roomy, dates, Capacity { width, spare }).map(booking => booking.code.text)
+  capacity = Capacity { width, spare }
+  few_enough(split(dates, capacity, drafts), dates, capacity).map(booking => booking.code.text)
 }
 
 test "lists leave the spare room, if that takes no more codes than the old writer needs" {

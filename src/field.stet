@@ -10,6 +10,9 @@ pub data Capacity { width: Width, spare: Size = 0 } where spare <= width - 8
 // The longest code that leaves the spare room.
 pub fn Capacity.usable(self) -> Width { @width - @spare }
 
+// A field of just the usable width, which has no spare and so none of its rules.
+pub fn Capacity.without_spare(self) -> Capacity { Capacity { width: @usable() } }
+
 // The spare room is for one exception, which has to be enough to call off a meeting.
 pub fn Capacity.sharing(self) -> Sharing {
   if @spare > 0 { :forbidden } else { :allowed }

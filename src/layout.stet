@@ -2,9 +2,9 @@
 // `booking.split` makes exact codes of whatever is drafted, so a mistake can only cost more codes.
 import ./booking { Draft }
 import ./chart { Chart, Run, series_cost }
-import ./code { Sharing, date_cost }
+import ./code { date_cost }
 import ./dates { Dates, Day }
-import ./field { Width }
+import ./field { Capacity, Width }
 import ./periods { days_of }
 import ./series { Series }
 
@@ -21,8 +21,9 @@ pub data Layout {
 
 // Each field takes what it can of the first series, then of the second, and so on. The dates that
 // no piece gives are listed in the room that's left, and then in fields of their own.
-pub fn Layout.of(dates: Dates, width: Width, order: [Series], sharing: Sharing) -> Layout {
-  var chart = Chart.of(dates, sharing), fields = List<Field>(), used = List<Series>()
+pub fn Layout.of(dates: Dates, capacity: Capacity, order: [Series]) -> Layout {
+  width = capacity.usable()
+  var chart = Chart.of(dates, capacity.sharing()), fields = List<Field>(), used = List<Series>()
   var begun = List<Track>(), next = 0  // The track to go on with is last.
   var effort = (dates.days.last() else 0) - (dates.days.first() else 0)
   while not begun.is_empty() or next < order.size {

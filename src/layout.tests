@@ -1,5 +1,6 @@
 import ./booking
-import ./samples { Era, NarrowWidth, Offset, Sketch, disturbed }
+import ./code { Sharing }
+import ./samples { Era, NarrowWidth, Offset, Sketch, capacity_for, disturbed }
 
 // The claims would allow `booking.split` to drop every draft.
 test "the codes are no more, and no longer, than the layout priced them" (
@@ -11,10 +12,10 @@ test "the codes are no more, and no longer, than the layout priced them" (
 ) {
   order = sketches.map(sketch => sketch.series(era))
   dates = Dates.of(disturbed(era, order, added, dropped))
-  sharing = each(Sharing.all)
-  layout = Layout.of(dates, width, order, sharing)
+  capacity = capacity_for(width, each(Sharing.all))
+  layout = Layout.of(dates, capacity, order)
   expect layout.drafts.flat_map(draft => copy draft.days).sorted() == dates.days
 
-  codes = booking.split(dates, width, layout.drafts, sharing).map(each => each.code)
+  codes = booking.split(dates, capacity, layout.drafts).map(each => each.code)
   expect codes.size <= layout.drafts.size and codes.sum(code => code.text.size + 1) <= layout.cost
 }

@@ -1,5 +1,7 @@
 // Builds the dates and the series that other tests use.
+import ./code { Sharing }
 import ./dates { Dates, Day, parse_day }
+import ./field { Capacity, Width }
 import ./old_module { OldModule }
 import ./periods { Period }
 import ./series { Pattern, Series, Slot, Unit }
@@ -133,3 +135,10 @@ pub fn expect_well_split(codes: [Text], dates: Dates, width: Int, spare: Int = 0
 
 // A width that most generated schedules overflow.
 pub type NarrowWidth = Int where 8 <= it <= 120
+
+// Returns a field in which a code may take `usable` characters, with a spare if sharing is
+// forbidden.
+pub fn capacity_for(usable: Width, sharing: Sharing) -> Capacity {
+  spare = if sharing is :forbidden { 1 } else { 0 }
+  Capacity { width: usable + spare, spare }
+}

@@ -1,13 +1,13 @@
 import random
 import ./booking
-import ./samples { Era, NarrowWidth, Offset, Sketch, dates_in, disturbed }
+import ./samples { Era, NarrowWidth, Offset, Sketch, capacity_for, dates_in, disturbed }
 import ./series { Weekday, day_spelling }
 import ./writing { split_up }
 
 fn codes(code: Str, width: Width) -> List<Text> {
   dates = dates_in(code)
   layout = kept_whole(dates, width) else return []
-  booking.split(dates, width, layout.drafts, :forbidden).map(each => each.code.text)
+  booking.split(dates, capacity_for(width, :forbidden), layout.drafts).map(each => each.code.text)
 }
 
 test "a meeting that just fits a field is kept whole" {
@@ -41,7 +41,8 @@ test "the codes are no more, and no longer, than they were priced" (
   layout = kept_whole(dates, width) else return
   expect layout.drafts.flat_map(draft => copy draft.days).sorted() == dates.days
 
-  texts = booking.split(dates, width, layout.drafts, :forbidden).map(each => each.code.text)
+  texts =
+    booking.split(dates, capacity_for(width, :forbidden), layout.drafts).map(each => each.code.text)
   expect texts.size <= layout.drafts.size and texts.sum(text => text.size + 1) <= layout.cost
 }
 

@@ -3,9 +3,9 @@ import ./arrangement
 import ./booking {
   Booking, all_fit, are_in_order, no_two_fit, none_shares_a_date, series_leave_room, times_booked,
 }
-import ./code { Code, Sharing, listed_size }
+import ./code { Code, listed_size }
 import ./dates { Dates, Day }
-import ./field { Capacity, Width, dates_that_fit }
+import ./field { Capacity, dates_that_fit }
 import ./search
 
 pub fn write(listed: [Day]) -> Code {
@@ -57,18 +57,18 @@ pub fn write_fields(listed: [Day], capacity: Capacity?) -> List<Booking> {
   limit = capacity else return [whole]
   width = limit.usable()
   if whole.code.text.size > width {
-    narrow = split(whole, width, :allowed)
+    narrow = split(whole, limit.without_spare())
     if not has_a_clash(narrow, limit) { return booking.few_enough(narrow, dates, limit) }
   } else if not has_a_clash([copy whole], limit) {
     return [whole]
   }
 
-  booking.few_enough(split(whole, width, :forbidden), dates, limit)
+  booking.few_enough(split(whole, limit), dates, limit)
 }
 
-fn split(whole: Booking, width: Width, sharing: Sharing) -> List<Booking> {
-  drafts = arrangement.propose(whole.dates, width, whole.code.series(), sharing)
-  booking.split(whole.dates, width, drafts, sharing)
+fn split(whole: Booking, capacity: Capacity) -> List<Booking> {
+  drafts = arrangement.propose(whole.dates, capacity, whole.code.series())
+  booking.split(whole.dates, capacity, drafts)
 }
 
 // Says whether some code shares a date, though the capacity forbids it.
