@@ -99,7 +99,11 @@ pub fn split(dates: Dates, capacity: Capacity, drafts: [Draft]) -> List<Booking>
 
 // Codes that all leave the spare room can be more than the old writer needs, since it leaves none.
 // If so, this lists the dates of the emptier ones again, and fills fields until they're few enough.
-pub fn few_enough(take roomy: List<Booking>, dates: Dates, capacity: Capacity) -> List<Booking> {
+pub fn relist_if_too_many(
+  take roomy: List<Booking>,
+  dates: Dates,
+  capacity: Capacity,
+) -> List<Booking> {
   proved require all_fit(roomy, capacity.usable()),
     no_two_fit(roomy, capacity.usable()),
     are_in_order(roomy)

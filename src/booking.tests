@@ -48,7 +48,8 @@ test "drafts that take more codes than the old writer needs are dropped" {
 fn texts_with_spare(code: Str, width: Width, spare: Size, drafts: [Draft] = []) -> List<Text> {
   dates = dates_in(code)
   capacity = Capacity { width, spare }
-  few_enough(split(dates, capacity, drafts), dates, capacity).map(booking => booking.code.text)
+  relist_if_too_many(split(dates, capacity, drafts), dates, capacity)
+    .map(booking => booking.code.text)
 }
 
 test "lists leave the spare room, if that takes no more codes than the old writer needs" {

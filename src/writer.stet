@@ -55,15 +55,22 @@ pub fn write_fields(listed: [Day], capacity: Capacity?) -> List<Booking> {
   dates = Dates.of(listed)
   whole = Booking(dates, write(listed))
   limit = capacity else return [whole]
-  width = limit.usable()
-  if whole.code.text.size > width {
-    narrow = split(whole, limit.without_spare())
-    if not has_a_clash(narrow, limit) { return booking.few_enough(narrow, dates, limit) }
-  } else if not has_a_clash([copy whole], limit) {
-    return [whole]
+  if dates.days.is_empty() { return [whole] }  // The empty code suits any field.
+
+  // The width: a code that's too long is split, as it would be for a narrower field with no spare.
+  var bookings: List<Booking> = if whole.code.text.size <= limit.usable() {
+    [copy whole]
+  } else {
+    split(whole, limit.without_spare())
   }
 
-  booking.few_enough(split(whole, limit), dates, limit)
+  // The spare: one exception has to call off a meeting, so no code may give a date twice. Splitting
+  // by that rule can find other codes, so it's only done where these break it, even if that means a
+  // second split. Wherever they keep it, a spare gives just the codes of the narrower field.
+  if shares_a_forbidden_date(bookings, limit) { bookings = split(whole, limit) }
+
+  // The count: leaving the spare room must never take more codes than the old writer needs.
+  booking.relist_if_too_many(bookings, dates, limit)
 }
 
 fn split(whole: Booking, capacity: Capacity) -> List<Booking> {
@@ -71,8 +78,8 @@ fn split(whole: Booking, capacity: Capacity) -> List<Booking> {
   booking.split(whole.dates, capacity, drafts)
 }
 
-// Says whether some code shares a date, though the capacity forbids it.
-fn has_a_clash(bookings: [Booking], capacity: Capacity) -> Bool {
+// Says whether two terms of some code give the same date, though the capacity forbids it.
+fn shares_a_forbidden_date(bookings: [Booking], capacity: Capacity) -> Bool {
   claim result == (capacity.spare > 0 and not none_shares_a_date(bookings))
 
   capacity.sharing() is :forbidden and bookings.any(each => each.shares_a_date())
