@@ -1,13 +1,11 @@
 // Finds the series that might be worth stating. It looks for windows in which one slot repeats, and
 // then asks which slots would pay for themselves in each window.
-import time
 import ./chart { Candidate, Chart, Run }
 import ./code { date_cost }
 import ./dates { Day }
 import ./periods { Period, Window }
-import ./series {
-  Interval, Ordinal, Pattern, Series, Slot, Unit, Weekday, first_monday, weekday_of,
-}
+import ./positions
+import ./series { Interval, Pattern, Series, Slot, Unit, slots_of }
 
 // How many later dates each date is paired with, to guess at intervals. A pattern that has more
 // dates than this between its own shows up in a later round, if those belong to patterns too.
@@ -39,7 +37,7 @@ pub fn seasons_of_best_position(chart: Chart, days: [Day]) -> List<Series> {
   unit = Unit.month
   window = Window { unit, interval: 1, first: unit.period_of(first), last: unit.period_of(last) }
   months = window.periods()
-  choices = month_slots.map(slot => {
+  choices = slots_of(unit).map(slot => {
     meetings = months.filter_map(month => month.day_at(slot))
     chart.best_stretches(Pattern { unit, interval: 1, slots: [slot] }, meetings)
   })
@@ -47,24 +45,6 @@ pub fn seasons_of_best_position(chart: Chart, days: [Day]) -> List<Series> {
   best = choices.max_by(seasons => seasons.sum(season => season.saving))
     else panic("a month has positions")
   best.map(season => season.series)
-}
-
-// In the order that a code lists them.
-pub fn slots_of(unit: Unit) -> List<Slot> {
-  weekdays = List.filled_by(7, at => Weekday(at))
-  match unit {
-    :day => [:whole_day]
-    :week => weekdays.map(weekday => Slot.weekday(weekday))
-    :month => {
-      var slots = List.filled_by(31, at => Slot.day_of_month(time.Day(at + 1)))
-      slots.push(:last_day)
-      for nth in 1..=5 {
-        slots.append(weekdays.map(day => Slot.nth_weekday(Ordinal(nth), day)))
-      }
-
-      slots + weekdays.map(weekday => Slot.last_weekday(weekday))
-    }
-  }
 }
 
 fn promising_windows(chart: Chart, open_days: [Day], unit: Unit, only: Interval?) -> Set<Window> {
@@ -166,75 +146,10 @@ fn candidates_in(chart: Chart, window: Window, slots: [Slot]) -> List<Candidate>
 
 // Returns the slots that save more than they cost in some periods.
 fn paying_slots(periods: [Period], slots: [Slot], worth: fn(Day) -> Int) -> List<Slot> {
-  if slots[0].unit() is :month { return paying_positions(periods, worth) }
+  if slots[0].unit() is :month { return positions.paying(periods, worth) }
   slots.filter(slot => {
     periods.sum(period => period.day_at(slot).map(day => worth(day)) else 0) > slot.size()
   })
-}
-
-const month_slots = slots_of(:month)
-
-// Where a slot falls in a month, counting from 0, or `lacking` if the month has no such day.
-type Place = u8 where it <= lacking
-const lacking = 31
-
-// A month's length and its first weekday, which are all that a slot's place depends on.
-const shapes = 4 * 7
-type Shape = Int where 0 <= it < shapes
-
-// The search spends most of its time on months, so each slot's places are worked out beforehand.
-const places_by_slot: List<[Place; shapes]> = month_slots.map(slot => {
-  var places: [Place; shapes] = [lacking; shapes]
-  for shape in 0..shapes {
-    month = Period { start: Day(first_monday + shape % 7), length: 28 + shape / 7 }
-    if month.day_at(slot) is some(day) { places[shape] = Place(day - month.start) }
-  }
-
-  places
-})
-
-// For each place in a month, what its day is worth, and how many of the paying slots pick it.
-type Month { shape: Shape, worths: [i8; 32], picks: [u8; 32] = [0; 32] }
-
-fn Month.of(period: Period, worth: fn(Day) -> Int) -> Month {
-  var worths = [i8(0); 32]
-  for place in 0..period.length { worths[place] = i8(worth(Day(period.start + place))) }
-  Month { shape: Shape(7 * (period.length - 28) + weekday_of(period.start)), worths }
-}
-
-// Two of a month's slots can pick the same day, as the 4th Friday and the last often do. This drops
-// each slot that isn't paid for by the days that it alone picks. It begins with those that need the
-// most exceptions, and among equals, with those that are worth the least.
-fn paying_positions(periods: [Period], worth: fn(Day) -> Int) -> List<Slot> {
-  var months = periods.map(period => Month.of(period, worth)), order = List<(Int, Int, Int)>()
-  for at, places in places_by_slot {
-    var exceptions = 0, gain = -month_slots[at].size()
-    for month in months {
-      exceptions += Int(month.worths[places[month.shape]] < 0)
-      gain += month.worths[places[month.shape]]
-    }
-
-    if gain <= 0 { continue }
-    for edit month in months { month.picks[places[month.shape]] += 1 }
-    order.push((-exceptions, gain, at))
-  }
-
-  var kept = List<Int>()
-  for (_, _, at) in order.sorted() {
-    places = places_by_slot[at]
-    gain = months.sum(month => {
-      place = places[month.shape]
-      Int(month.picks[place] == 1) * month.worths[place]  // An `if` here takes longer.
-    })
-
-    if gain > month_slots[at].size() {
-      kept.push(at)
-    } else {
-      for edit month in months { month.picks[places[month.shape]] -= 1 }
-    }
-  }
-
-  kept.sorted().map(at => month_slots[at])
 }
 
 // The longest rota that's looked for, in days, weeks or months. It takes in a year of weeks.

@@ -49,6 +49,24 @@ pub fn Slot.unit(self) -> Unit {
   }
 }
 
+// Returns all the slots of a unit, in the order that a code lists them.
+pub fn slots_of(unit: Unit) -> List<Slot> {
+  weekdays = List.filled_by(7, at => Weekday(at))
+  match unit {
+    :day => [:whole_day]
+    :week => weekdays.map(weekday => Slot.weekday(weekday))
+    :month => {
+      var slots = List.filled_by(31, at => Slot.day_of_month(time.Day(at + 1)))
+      slots.push(:last_day)
+      for nth in 1..=5 {
+        slots.append(weekdays.map(day => Slot.nth_weekday(Ordinal(nth), day)))
+      }
+
+      slots + weekdays.map(weekday => Slot.last_weekday(weekday))
+    }
+  }
+}
+
 pub fn Slot.picks(self, day: Day) -> Bool {
   match self {
     :whole_day => true

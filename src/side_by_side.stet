@@ -5,11 +5,10 @@ import ./booking { Draft }
 import ./chart { series_cost }
 import ./code { date_cost }
 import ./dates { Dates, Day, date_of }
-import ./discovery { slots_of }
 import ./field { Width }
 import ./layout { Layout }
 import ./periods { days_of, intervals_that_span }
-import ./series { Ordinal, Pattern, Series, Slot, Unit, weekday_of }
+import ./series { Ordinal, Pattern, Series, Slot, Unit, slots_of, weekday_of }
 
 // Some of the weekdays, with a bit for each.
 type Weekdays = u8

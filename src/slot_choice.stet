@@ -1,9 +1,8 @@
 // Chooses the slots that pick exactly some dates in the fewest characters, as the days go by. A day
 // of a month can be picked in up to four ways, such as @28, @L, @4f and @Lf.
 import ./dates { Day }
-import ./discovery { slots_of }
 import ./periods { Period }
-import ./series { Slot, Unit }
+import ./series { Slot, Unit, slots_of }
 
 // A slot always falls in the same part of its period: the first seven days, the second, the third
 // or the rest. So each part's slots are chosen by themselves, which keeps the search small.
