@@ -3,11 +3,12 @@
 // Nothing here is trusted either.
 import random { Rng }
 import ./booking { Draft }
-import ./chart { series_cost }
+import ./chart { Chart, best_first, series_cost }
 import ./dates { Dates }
 import ./field { Capacity, Width }
 import ./layout { Layout }
 import ./periods { Window, days_of }
+import ./rotas
 import ./search
 import ./series { Pattern, Series, Slot, Unit, weekday_of }
 import ./side_by_side
@@ -39,8 +40,10 @@ pub fn propose(dates: Dates, capacity: Capacity, whole: [Series]) -> List<Draft>
   }
 
   // A rota's series only pay when they all replace the others, which a small change seldom does.
+  // Here just one series fewer can save a code, so the cycle needn't be clear.
   for unit in Unit.all {
-    rota = search.rota(dates, unit).map(series => as_weekly(series))
+    found = rotas.candidates(Chart.of(dates), dates.days, unit, :slight)
+    rota = best_first(found).map(series => as_weekly(series))
     layout = Layout.of(dates, capacity, narrowed(rota, width))
     if score(layout) < score(best) { best = layout }
   }

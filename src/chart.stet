@@ -91,6 +91,17 @@ pub fn Chart.remove(edit self, days: [Day]) {
 // A series, and how many characters it would take off the code, after paying for its exceptions.
 pub data Candidate { series: Series, saving: Int }
 
+// A tie goes to the unit that's listed first, so that every other Monday is W2m and not D14.
+pub fn is_better(a: Candidate, b: Candidate) -> Bool {
+  (-a.saving, Int(a.series.pattern.unit), a.series.first)
+    < (-b.saving, Int(b.series.pattern.unit), b.series.first)
+}
+
+pub fn best_first(take candidates: List<Candidate>) -> List<Series> {
+  candidates.sort_with(is_better)
+  candidates.map(candidate => candidate.series)
+}
+
 // Two dates, a dash and a comma, besides the pattern.
 pub fn series_cost(pattern: Pattern) -> Int { 2 * date_cost + pattern.spelling().size }
 

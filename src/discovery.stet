@@ -151,46 +151,3 @@ fn paying_slots(periods: [Period], slots: [Slot], worth: fn(Day) -> Int) -> List
     periods.sum(period => period.day_at(slot).map(day => worth(day)) else 0) > slot.size()
   })
 }
-
-// The longest rota that's looked for, in days, weeks or months. It takes in a year of weeks.
-const max_cycle = 60
-
-// A rota's length, such as 5 for four weeks on and one off. It's clear if it takes far fewer series
-// than one for each turn.
-pub data Cycle { length: Interval, is_clear: Bool }
-
-// Returns the number of periods after which the open dates repeat best, unless that's one.
-pub fn likely_cycle(chart: Chart, open_days: [Day], unit: Unit) -> Cycle? {
-  // A date has several positions in its month. It's judged by the one that the most dates share.
-  var slots = slots_of(unit)
-  slots.sort_by_int(slot => -open_days.count(day => slot.picks(day)))
-
-  // For each interval, how many of the dates don't follow on from an earlier one.
-  var starts = List.filled(max_cycle + 1, 0)
-  for day in open_days {
-    slot = slots.first_where(each => each.picks(day)) else panic("some slot picks every day")
-    number = unit.period_of(day)
-    for interval in 1..=max_cycle {
-      if not follows_on(chart, slot, number, interval) { starts[interval] += 1 }
-    }
-  }
-
-  var best: Interval = 1
-  for interval in 2..=max_cycle {
-    if starts[interval] < starts[best] { best = interval }
-  }
-
-  if best == 1 { return none }
-  Cycle { length: best, is_clear: 4 * starts[best] < 3 * starts[1] }
-}
-
-// Says whether a series that meets in period `number` would last have met on an open date.
-fn follows_on(chart: Chart, slot: Slot, number: Int, interval: Interval) -> Bool {
-  var earlier = number - interval
-  while Period.numbered(slot.unit(), earlier) is some(period) {
-    if period.day_at(slot) is some(day) { return chart.is_open(day) }
-    earlier -= interval
-  }
-
-  false
-}

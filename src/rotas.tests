@@ -1,7 +1,6 @@
 // Tests what the writer makes of a rota, which is on for some days, weeks or months and then off.
-import ./dates { Day }
 import ./samples { Era, Offset, Sketch, day_at, start_of_later }
-import ./series { Pattern, Series, Slot, Weekday }
+import ./series { Pattern, Series, Weekday }
 import ./writing { rewritten, split_up }
 
 // Returns a series for each of the `on` periods of a cycle. The rota begins with the period that

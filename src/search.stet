@@ -1,10 +1,11 @@
 // Chooses the series for a code. Nothing here is trusted: `Code.of` makes an exact code of whatever
 // is chosen, so a mistake can only make the code longer than it might have been.
-import ./chart { Candidate, Chart, Reward }
+import ./chart { Candidate, Chart, Reward, best_first, is_better }
 import ./code { date_cost }
 import ./dates { Dates, Day }
 import ./discovery
 import ./periods { days_of }
+import ./rotas
 import ./seasons
 import ./series { Series, Unit }
 
@@ -30,8 +31,7 @@ table Stage       | reward: Reward | guess: Guess | units: [Unit] {
   monthly_seasons | date_cost      | :one         | [:month]
   daily_seasons   | date_cost      | :one         | [:day]
 
-  // A rota takes a series for each period of its cycle that has meetings. Each saves less than one
-  // series with all the breaks as exceptions, so they're only chosen when it's out of the running.
+  // rotas.stet says why these are looked for by themselves.
   weekly_rota     | date_cost      | :cycle       | [:week]
   monthly_rota    | date_cost      | :cycle       | [:month]
   daily_rota      | date_cost      | :cycle       | [:day]
@@ -87,19 +87,7 @@ pub fn propose(dates: Dates, effort: Int = default_effort) -> List<Series> {
 pub fn all_candidates(dates: Dates) -> List<Series> {
   var chart = Chart.of(dates), found = List<Candidate>()
   for stage in Stage.all { found.append(stage.candidates(chart, dates.days)) }
-
-  found.sort_with(is_better)
-  Set.of(found.map(candidate => candidate.series)).keys()
-}
-
-// Returns the series of a rota in this unit, with the best first, even if its cycle isn't clear. In
-// a split, just one series fewer can save a code.
-pub fn rota(dates: Dates, unit: Unit) -> List<Series> {
-  chart = Chart.of(dates)
-  cycle = discovery.likely_cycle(chart, dates.days, unit) else return []
-  var found = discovery.candidates(chart, dates.days, [unit], only: cycle.length)
-  found.sort_with(is_better)
-  found.map(candidate => candidate.series)
+  Set.of(best_first(found)).keys()
 }
 
 // A second look at the chosen series, now that all of them are known. That joins the pieces of one
@@ -241,16 +229,6 @@ fn Stage.candidates(self, chart: Chart, open_days: [Day]) -> List<Candidate> {
   match @guess {
     :gaps => discovery.candidates(chart, open_days, @units)
     :one => discovery.candidates(chart, open_days, @units, only: 1)
-    :cycle => @units.flat_map(unit => {
-      cycle = discovery.likely_cycle(chart, open_days, unit) else return List<Candidate>()
-      if not cycle.is_clear { return [] }
-      discovery.candidates(chart, open_days, [unit], only: cycle.length)
-    })
+    :cycle => @units.flat_map(unit => rotas.candidates(chart, open_days, unit, :clear))
   }
-}
-
-// A tie goes to the unit that's listed first, so that every other Monday is W2m and not D14.
-fn is_better(a: Candidate, b: Candidate) -> Bool {
-  (-a.saving, Int(a.series.pattern.unit), a.series.first)
-    < (-b.saving, Int(b.series.pattern.unit), b.series.first)
 }
