@@ -133,8 +133,8 @@ test "a pattern that stops and starts takes no more than a series for each seaso
   weekdays: [Weekday; 5],
   seasons: [SeasonSketch; 12],
 ) {
-  plain = Sketch { ..sketch, interval: 1 }
-  pattern = each(Shape.all).pattern(each(plain, Sketch { ..plain, more: [] }), weekdays, 1)
+  pattern =
+    each(Shape.all).pattern(Sketch { ..sketch.with_one_position(), interval: 1 }, weekdays, 1)
   from = start_of_later(pattern.unit, Era.present.day(sketch.from), 0)
   expect_seasons_found([pattern], seasons, from, :whole_periods)
 }
