@@ -30,23 +30,6 @@ pub fn candidates(
   found
 }
 
-// Returns a series for each season of the one position in the month whose seasons save the most in
-// all. `days` have to be in order.
-pub fn seasons_of_best_position(chart: Chart, days: [Day]) -> List<Series> {
-  [first, .., last] = days else return []
-  unit = Unit.month
-  window = Window { unit, interval: 1, first: unit.period_of(first), last: unit.period_of(last) }
-  months = window.periods()
-  choices = slots_of(unit).map(slot => {
-    meetings = months.filter_map(month => month.day_at(slot))
-    chart.best_stretches(Pattern { unit, interval: 1, slots: [slot] }, meetings)
-  })
-
-  best = choices.max_by(seasons => seasons.sum(season => season.saving))
-    else panic("a month has positions")
-  best.map(season => season.series)
-}
-
 fn promising_windows(chart: Chart, open_days: [Day], unit: Unit, only: Interval?) -> Set<Window> {
   var windows = Set<Window>(), busy = List<(Int, Period)>()
   for days in open_days.chunks_by(day => unit.period_of(day)) {

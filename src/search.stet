@@ -9,49 +9,42 @@ import ./rotas
 import ./seasons
 import ./series { Series, Unit }
 
-// Which intervals are tried.
-type Guess =
-  | gaps   // those from each date to the next few
-  | one    // only every day, week or month
-  | cycle  // only the length of a rota, if there seems to be one
-
-// One stage of a search: what it counts a date as worth, and the patterns that it may use.
-table Stage       | reward: Reward | guess: Guess | units: [Unit] {
+// One stage of a search, which offers some kinds of series and takes the best until none pays.
+type Stage =
   // Listing a date takes nine characters, but another series can often state it for far less. At a
   // low reward only long, clean series pay. That keeps one sprawling series, full of exceptions,
   // from being chosen over the two that it overlaps.
-  clean           | 3              | :gaps        | [:week, :month, :day]
-
+  | clean
   // Five monthly slots can spell a weekday, so one monthly series can swallow a weekly one.
-  clean_weekly    | 3              | :gaps        | [:week, :day]
-
-  // A meeting with long breaks, as between school terms, takes a series for each season. Each saves
-  // less than one with a longer interval that happens to step over the breaks.
-  weekly_seasons  | date_cost      | :one         | [:week]
-  monthly_seasons | date_cost      | :one         | [:month]
-  daily_seasons   | date_cost      | :one         | [:day]
-
-  // rotas.stet says why these are looked for by themselves.
-  weekly_rota     | date_cost      | :cycle       | [:week]
-  monthly_rota    | date_cost      | :cycle       | [:month]
-  daily_rota      | date_cost      | :cycle       | [:day]
-
+  | clean_weekly
+  | seasons(Unit)
+  | rota(Unit)
   // Every search ends with this stage, which takes whatever makes the code shorter.
-  all_that_pay    | date_cost      | :gaps        | [:week, :month, :day]
+  | all_that_pay
+
+// What the stage counts a date as worth.
+fn Stage.reward(self) -> Reward {
+  match self {
+    :clean | :clean_weekly => 3
+    :seasons(_) | :rota(_) | :all_that_pay => date_cost
+  }
+}
+
+fn Stage.candidates(self, chart: Chart, open_days: [Day]) -> List<Candidate> {
+  match self {
+    :clean | :all_that_pay => discovery.candidates(chart, open_days, Unit.all)
+    :clean_weekly => discovery.candidates(chart, open_days, [:week, :day])
+    :seasons(unit) => seasons.candidates(chart, open_days, unit)
+    :rota(unit) => rotas.candidates(chart, open_days, unit, :clear)
+  }
 }
 
 const first_strategy: List<Stage> = [:clean, :all_that_pay]
 
 // What these stages find only pays as a whole, and replaces more series than a review reconsiders
 // together. So the search is begun again with each of them.
-const fresh_starts: List<Stage> = [
-  :weekly_seasons,
-  :monthly_seasons,
-  :daily_seasons,
-  :weekly_rota,
-  :monthly_rota,
-  :daily_rota,
-]
+const fresh_starts: List<Stage> =
+  Unit.all.map(unit => Stage.seasons(unit)) + Unit.all.map(unit => Stage.rota(unit))
 
 // No one way to search is best for all dates, so a series is reconsidered in each of these.
 const strategies: List<List<Stage>> = [
@@ -83,10 +76,12 @@ pub fn propose(dates: Dates, effort: Int = default_effort) -> List<Series> {
   review.adopt_all(seasons.shortest(dates)) else chosen
 }
 
-// Returns the series that any stage would begin by choosing among, with the best first.
+// Returns the series that any stage would begin by choosing among, with the best first. At the full
+// reward, the clean stages would only repeat `all_that_pay`.
 pub fn all_candidates(dates: Dates) -> List<Series> {
-  var chart = Chart.of(dates), found = List<Candidate>()
-  for stage in Stage.all { found.append(stage.candidates(chart, dates.days)) }
+  chart = Chart.of(dates)
+  var found = Stage.all_that_pay.candidates(chart, dates.days)
+  for stage in fresh_starts { found.append(stage.candidates(chart, dates.days)) }
   Set.of(best_first(found)).keys()
 }
 
@@ -108,9 +103,7 @@ fn Review.start_afresh(edit self) -> List<Series>? {
     best = @adopt(fresh, other) else best
   }
 
-  // M@5w steps over the breaks in M@Lw and spoils its seasons, so a position's seasons are also
-  // tried all together. These ones may have exceptions.
-  @adopt_all(discovery.seasons_of_best_position(Chart.of(@dates), days)) else best
+  @adopt_all(seasons.of_best_position(Chart.of(@dates), days)) else best
 }
 
 fn Review.adopt_all(edit self, take chosen: List<Series>) -> List<Series>? {
@@ -193,7 +186,7 @@ fn Review.cover_afresh(edit self, group: [Series]) -> List<Series>? {
 fn cover(edit chart: Chart, days: [Day], stages: [Stage]) -> List<Series> {
   var chosen = List<Series>()
   for stage in stages {
-    chart.reward = stage.reward
+    chart.reward = stage.reward()
     loop {
       more = choose_round(edit chart, days, stage)
       if more.is_empty() { break }
@@ -223,12 +216,4 @@ fn choose_round(edit chart: Chart, days: [Day], stage: Stage) -> List<Series> {
   }
 
   chosen
-}
-
-fn Stage.candidates(self, chart: Chart, open_days: [Day]) -> List<Candidate> {
-  match @guess {
-    :gaps => discovery.candidates(chart, open_days, @units)
-    :one => discovery.candidates(chart, open_days, @units, only: 1)
-    :cycle => @units.flat_map(unit => rotas.candidates(chart, open_days, unit, :clear))
-  }
 }

@@ -1,17 +1,49 @@
-// Cuts the dates into seasons that follow one another, each of which is one series with no
-// exceptions. Unlike the rest of the search, this finds the shortest code of its kind.
-import ./chart { cost_without_slots }
+// Finds the seasons of a meeting with long breaks, as between school terms, and a series for each.
+// The general search misses them, since each saves less than one series with a longer interval that
+// happens to step over the breaks. There are three ways to look, and the search tries them all.
+// - `shortest` keeps the rule that no code is longer than a series for each season. It takes any
+//   patterns, but no exceptions and no overlaps.
+// - `candidates` and `of_best_position` promise nothing. They add seasons that have exceptions or
+//   run beside other meetings, for patterns with no interval.
+import ./chart { Candidate, Chart, cost_without_slots }
 import ./code { date_cost }
 import ./dates { Dates, Day }
-import ./periods { Period, intervals_that_span }
-import ./series { Interval, Pattern, Series, Unit }
+import ./discovery
+import ./periods { Period, Window, intervals_that_span }
+import ./series { Interval, Pattern, Series, Unit, slots_of }
 import ./slot_choice { SlotChoice }
+
+// Returns only series that meet in every day, week or month, so none has an interval to step over a
+// break with.
+pub fn candidates(chart: Chart, open_days: [Day], unit: Unit) -> List<Candidate> {
+  discovery.candidates(chart, open_days, [unit], only: 1)
+}
+
+// Returns a series for each season of the one position in the month whose seasons save the most in
+// all. Choosing among `candidates` one at a time can miss those, since M@5w steps over the breaks
+// in M@Lw with no interval. `days` have to be in order.
+pub fn of_best_position(chart: Chart, days: [Day]) -> List<Series> {
+  [first, .., last] = days else return []
+  unit = Unit.month
+  window = Window { unit, interval: 1, first: unit.period_of(first), last: unit.period_of(last) }
+  months = window.periods()
+  choices = slots_of(unit).map(slot => {
+    meetings = months.filter_map(month => month.day_at(slot))
+    chart.best_stretches(Pattern { unit, interval: 1, slots: [slot] }, meetings)
+  })
+
+  best = choices.max_by(seasons => seasons.sum(season => season.saving))
+    else panic("a month has positions")
+  best.map(season => season.series)
+}
 
 // The best way that's known to write the first so many dates: its cost, and its last term. That's a
 // season that begins with date number `start`, or else a single date.
 type Best { cost: Int, start: Size, rhythm: (Unit, Interval)? = none }
 
-// Returns the seasons, in order. The dates between them are to be listed.
+// Cuts the dates into seasons that follow one another, each of which is one series with no
+// exceptions. Returns the seasons of the shortest such code, in order. The dates between them are
+// to be listed.
 pub fn shortest(dates: Dates) -> List<Series> {
   days = dates.days
   var best = List.filled(days.size + 1, Best { cost: Int.max_value(), start: 0 })
