@@ -6,7 +6,7 @@ import ./booking { Draft }
 import ./chart { Chart, best_first, series_cost }
 import ./dates { Dates }
 import ./field { Capacity, Width }
-import ./layout { Layout }
+import ./layout { fill }
 import ./periods { Window, days_of }
 import ./rotas
 import ./search
@@ -26,17 +26,17 @@ pub fn propose(dates: Dates, capacity: Capacity, whole: [Series]) -> List<Draft>
 
   spares = search.all_candidates(dates).map(series => as_weekly(series))
   longest_first = whole.sorted_by(series => -days_of(series).size)
-  var current = Layout.of(dates, capacity, narrowed(longest_first + spares, width))
-  var best = copy current, effort = 0
+  first = fill(dates, capacity, narrowed(longest_first + spares, width))
+  var best = first.layout, order = first.used, effort = 0
   var shuffler = Shuffler { dates, width, whole, spares, rng: random.new(0) }
   for _ in 0..max_tries {
     if effort > max_effort { break }
-    layout = Layout.of(dates, capacity, shuffler.varied(current.used))
-    effort += layout.effort
-    if score(layout) < score(best) { best = layout }
+    tried = fill(dates, capacity, shuffler.varied(order))
+    effort += tried.effort
 
     // A change that gains nothing may open the way for one that does.
-    if score(layout) <= score(current) { current = layout }
+    if tried.layout.score() <= best.score() { order = tried.used }
+    if tried.layout.score() < best.score() { best = tried.layout }
   }
 
   // A rota's series only pay when they all replace the others, which a small change seldom does.
@@ -44,19 +44,17 @@ pub fn propose(dates: Dates, capacity: Capacity, whole: [Series]) -> List<Draft>
   for unit in Unit.all {
     found = rotas.candidates(Chart.of(dates), dates.days, unit, :slight)
     rota = best_first(found).map(series => as_weekly(series))
-    layout = Layout.of(dates, capacity, narrowed(rota, width))
-    if score(layout) < score(best) { best = layout }
+    layout = fill(dates, capacity, narrowed(rota, width)).layout
+    if layout.score() < best.score() { best = layout }
   }
 
   // The whole code may have merged meetings that no order of its series tells apart again.
-  if side_by_side.kept_whole(dates, width) is some(plain) and score(plain) < score(best) {
+  if side_by_side.kept_whole(dates, width) is some(plain) and plain.score() < best.score() {
     best = plain
   }
 
   best.drafts
 }
-
-fn score(layout: Layout) -> (Int, Int) { (layout.drafts.size, layout.cost) }
 
 // Makes random changes to an order. The best of the `spares` are first.
 type Shuffler { dates: read Dates, width: Width, whole: [Series], spares: [Series], rng: Rng }

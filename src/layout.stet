@@ -12,16 +12,22 @@ import ./series { Series }
 // a limit, a long list would take time for each series in each field.
 const max_misfits = 30
 
-pub data Layout {
-  drafts: List<Draft>,
-  cost: Int,           // the length of all the codes, with a comma after each
+// `cost` is the length of all the codes, with a comma after each.
+pub data Layout { drafts: List<Draft>, cost: Int }
+
+// The lower, the better. Fewer codes matter more than shorter ones.
+pub fn Layout.score(self) -> (Int, Int) { (@drafts.size, @cost) }
+
+// A layout, with what the shuffle needs to know about how it was filled.
+pub data Filling {
+  layout: Layout,
   effort: Int,         // about how many days were looked at
   used: List<Series>,  // those that gave a piece, in the order that they were offered
 }
 
 // Each field takes what it can of the first series, then of the second, and so on. The dates that
 // no piece gives are listed in the room that's left, and then in fields of their own.
-pub fn Layout.of(dates: Dates, capacity: Capacity, order: [Series]) -> Layout {
+pub fn fill(dates: Dates, capacity: Capacity, order: [Series]) -> Filling {
   width = capacity.usable()
   var chart = Chart.of(dates, capacity.sharing()), fields = List<Field>(), used = List<Series>()
   var begun = List<Track>(), next = 0  // The track to go on with is last.
@@ -51,7 +57,7 @@ pub fn Layout.of(dates: Dates, capacity: Capacity, order: [Series]) -> Layout {
 
   list_in(edit fields, dates.days.filter(day => chart.is_open(day)), width)
   cost = fields.sum(field => width + 1 - field.room)
-  Layout { drafts: fields.map(field => field.draft), cost, effort, used }
+  Filling { layout: Layout { drafts: fields.map(field => field.draft), cost }, effort, used }
 }
 
 // A series that's being cut into pieces, from its start. The days from `at` on are still to come.

@@ -13,7 +13,7 @@ test "the codes are no more, and no longer, than the layout priced them" (
   order = sketches.map(sketch => sketch.series(era))
   dates = Dates.of(disturbed(era, order, added, dropped))
   capacity = capacity_for(width, each(Sharing.all))
-  layout = Layout.of(dates, capacity, order)
+  layout = fill(dates, capacity, order).layout
   expect layout.drafts.flat_map(draft => copy draft.days).sorted() == dates.days
 
   codes = booking.split(dates, capacity, layout.drafts).map(each => each.code)

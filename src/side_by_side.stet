@@ -38,8 +38,6 @@ pub fn kept_whole(dates: Dates, width: Width) -> Layout? {
   Layout {
     drafts: fields.map(part => Draft { days: days_on(part, dates), series: wordings[part].series }),
     cost: fields.sum(part => wordings[part].cost),
-    effort: 0,
-    used: fields.flat_map(part => copy wordings[part].series),
   }
 }
 
