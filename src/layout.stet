@@ -1,5 +1,4 @@
-// Fills fields, one after another, with pieces of some series. Nothing here is trusted:
-// `booking.split` makes exact codes of whatever is drafted, so a mistake can only cost more codes.
+// Fills fields, one after another, with pieces of some series. Nothing here is trusted.
 import ./booking { Draft }
 import ./chart { Chart, Run, series_cost }
 import ./code { date_cost }
