@@ -5,6 +5,7 @@ import ./chart { Chart, best_first }
 import ./dates { Dates }
 import ./field { Capacity }
 import ./layout { Layout, fill }
+import ./price { least_series_cost, room_in }
 import ./reshaping { as_weekly, narrowed }
 import ./rotas
 import ./series { Series, Unit }
@@ -13,7 +14,7 @@ import ./side_by_side
 
 // `whole` are the series of the code that didn't fit, or shared a date.
 pub fn propose(dates: Dates, capacity: Capacity, whole: [Series]) -> List<Draft> {
-  if capacity.usable() < "YYYYMMDD-YYYYMMDDD".size { return [] }  // No series fits.
+  if room_in(capacity.usable()) < least_series_cost { return [] }
 
   var layouts: List<Layout> = [shuffle.best_layout(dates, capacity, whole)]
 

@@ -1,8 +1,9 @@
 // Keeps track of the dates that the search has yet to state, and prices a series against them.
-import ./code { Sharing, date_cost }
+import ./code { Sharing }
 import ./dates { Dates, Day }
 import ./periods { Period, days_of }
-import ./series { Interval, Pattern, Series, Unit, interval_spelling }
+import ./price { date_cost, series_cost }
+import ./series { Pattern, Series }
 
 // What the search counts a date as worth, in characters. The most is what it takes to list one.
 pub type Reward = Int where 1 <= it <= date_cost
@@ -100,13 +101,6 @@ pub fn is_better(a: Candidate, b: Candidate) -> Bool {
 pub fn best_first(take candidates: List<Candidate>) -> List<Series> {
   candidates.sort_with(is_better)
   candidates.map(candidate => candidate.series)
-}
-
-// Two dates, a dash and a comma, besides the pattern.
-pub fn series_cost(pattern: Pattern) -> Int { 2 * date_cost + pattern.spelling().size }
-
-pub fn cost_without_slots(unit: Unit, interval: Interval) -> Int {
-  2 * date_cost + unit.letter.size + interval_spelling(interval).size
 }
 
 // Returns the stretches of `days` that together save the most, where `days` are those that

@@ -3,12 +3,10 @@
 import ./dates { Dates, Day }
 import ./notation
 import ./periods { days_of }
+import ./price { date_cost }
 import ./series { Series, day_spelling }
 
 part proofs/code
-
-// A date takes eight digits and a separator, whether it's listed or is an exception.
-pub const date_cost = 9
 
 // Whether two series of a code may give the same date. If they do, calling off that meeting takes
 // an exception in each.

@@ -1,10 +1,10 @@
 // Finds the series that might be worth stating. It looks for windows in which one slot repeats, and
 // then asks which slots would pay for themselves in each window.
 import ./chart { Candidate, Chart, Run }
-import ./code { date_cost }
 import ./dates { Day }
 import ./periods { Period, Window }
 import ./positions
+import ./price { least_series_cost }
 import ./series { Interval, Pattern, Series, Slot, Unit, slots_of }
 
 // How many later dates each date is paired with, to guess at intervals. A pattern that has more
@@ -96,7 +96,7 @@ fn follow(chart: Chart, slot: Slot, window: Window) -> (Int, Int) {
   for number in window.first..=window.last by window.interval {
     day = Period.numbered(window.unit, number)?.day_at(slot) else continue
     if run.add(chart.worth(day)) { last = number }
-    if run.is_over(2 * date_cost + 1) { return (last, number) }
+    if run.is_over(least_series_cost) { return (last, number) }
   }
 
   (last, window.last)
@@ -112,7 +112,7 @@ fn candidates_in(chart: Chart, window: Window, slots: [Slot]) -> List<Candidate>
   var choices = List<List<Slot>>()
   if periods.size <= few_periods {
     open_days = chart.open_days_in(periods)
-    if chart.reward * open_days.size <= 2 * date_cost { return [] }  // No series is that short.
+    if chart.reward * open_days.size < least_series_cost { return [] }
 
     // A series that begins or ends partway through a period needs no exceptions for the rest of it.
     choices.push(paying_slots(periods, slots, day => {

@@ -1,5 +1,6 @@
 // The calendar's field, which holds one code.
-import ./code { Sharing, date_cost, listed_size }
+import ./code { Sharing, listed_size }
+import ./price { date_cost, room_in }
 
 // The most characters that a field holds.
 pub type Width = Int where 8 <= it <= 1_000_000, "has to be from 8 to 1000000"
@@ -18,9 +19,9 @@ pub fn Capacity.sharing(self) -> Sharing {
   if @spare > 0 { :forbidden } else { :allowed }
 }
 
-// How many dates can be listed in some characters. The last one needs no comma.
+// How many dates can be listed in some characters.
 pub fn dates_that_fit(width: Width) -> Int {
   claim result >= 1 and listed_size(result) <= width < listed_size(result + 1)
 
-  (width + 1) / date_cost
+  room_in(width) / date_cost
 }

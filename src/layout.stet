@@ -1,10 +1,10 @@
 // Fills fields, one after another, with pieces of some series. Nothing here is trusted.
 import ./booking { Draft }
-import ./chart { Chart, Run, series_cost }
-import ./code { date_cost }
+import ./chart { Chart, Run }
 import ./dates { Dates, Day }
 import ./field { Capacity, Width }
 import ./periods { days_of }
+import ./price { date_cost, least_series_cost, room_in, series_cost }
 import ./series { Series }
 
 // How many series may be tried in a field, and have no piece that fits, before it's closed. Without
@@ -33,7 +33,7 @@ pub fn fill(dates: Dates, capacity: Capacity, order: [Series]) -> Filling {
   var effort = (dates.days.last() else 0) - (dates.days.first() else 0)
   while not begun.is_empty() or next < order.size {
     var field = Field(width), misfits = List<Track>()
-    while misfits.size < max_misfits and field.room > 2 * date_cost {
+    while misfits.size < max_misfits and field.room >= least_series_cost {
       if begun.is_empty() {
         if next == order.size { break }
         begun.push(Track { series: order[next], days: days_of(order[next]) })
@@ -55,17 +55,17 @@ pub fn fill(dates: Dates, capacity: Capacity, order: [Series]) -> Filling {
   }
 
   list_in(edit fields, dates.days.filter(day => chart.is_open(day)), width)
-  cost = fields.sum(field => width + 1 - field.room)
+  cost = fields.sum(field => room_in(width) - field.room)
   Filling { layout: Layout { drafts: fields.map(field => field.draft), cost }, effort, used }
 }
 
 // A series that's being cut into pieces, from its start. The days from `at` on are still to come.
 type Track { series: Series, days: List<Day>, at: Size = 0, is_used: Bool = false }
 
-// `room` counts a comma after the last term too, so that every term costs the same way.
+// `room` is what more terms may cost.
 type Field { draft: Draft, room: Int }
 
-fn Field.new(width: Width) -> Field { Field { draft: Draft {}, room: width + 1 } }
+fn Field.new(width: Width) -> Field { Field { draft: Draft {}, room: room_in(width) } }
 
 // Takes pieces from the start of a track for as long as they fit. It passes over the days that
 // begin no piece that pays, unless an emptier field might have room for one.

@@ -1,9 +1,9 @@
 // Makes other series out of those that were found, for a split to try.
 import random { Rng }
-import ./chart { series_cost }
 import ./dates { Dates }
 import ./field { Width }
 import ./periods { Window }
+import ./price { room_in, series_cost }
 import ./series { Pattern, Series, Slot, weekday_of }
 
 // Shares each pattern's slots among as many series as it takes for them to fit in a field.
@@ -11,7 +11,8 @@ pub fn narrowed(list: [Series], width: Width) -> List<Series> {
   list.flat_map(series => {
     var parts = List<Series>()
     for slot in series.pattern.slots {
-      if edit parts.last() is some(part) and series_cost(part.pattern) + slot.size() <= width + 1 {
+      if edit parts.last() is some(part)
+          and series_cost(part.pattern) + slot.size() <= room_in(width) {
         part = with_slots(series, copy part.pattern.slots + [slot])
       } else {
         parts.push(with_slots(series, [slot]))

@@ -1,10 +1,10 @@
 // Chooses the series for a code. Nothing here is trusted: `Code.of` makes an exact code of whatever
 // is chosen, so a mistake can only make the code longer than it might have been.
 import ./chart { Candidate, Chart, Reward, best_first, is_better }
-import ./code { date_cost }
 import ./dates { Dates, Day }
 import ./discovery
 import ./periods { days_of }
+import ./price { date_cost }
 import ./rotas
 import ./seasons
 import ./series { Series, Unit }

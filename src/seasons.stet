@@ -5,11 +5,11 @@
 //   patterns, but no exceptions and no overlaps.
 // - `candidates` and `of_best_position` promise nothing. They add seasons that have exceptions or
 //   run beside other meetings, for patterns with no interval.
-import ./chart { Candidate, Chart, cost_without_slots }
-import ./code { date_cost }
+import ./chart { Candidate, Chart }
 import ./dates { Dates, Day }
 import ./discovery
 import ./periods { Period, Window, intervals_that_span }
+import ./price { date_cost, series_cost_of_parts }
 import ./series { Interval, Pattern, Series, Unit, slots_of }
 import ./slot_choice { SlotChoice }
 
@@ -119,7 +119,7 @@ fn Season.grow(edit self) -> Bool {
   true
 }
 
-fn Season.cost(self) -> Int { cost_without_slots(@unit, @interval) + @choice.size() }
+fn Season.cost(self) -> Int { series_cost_of_parts(@unit, @interval, @choice.size()) }
 
 fn Season.series(self) -> Series {
   pattern = Pattern { unit: @unit, interval: @interval, slots: @choice.slots() }

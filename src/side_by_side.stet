@@ -2,12 +2,11 @@
 // series. Seven weekdays can be grouped in few enough ways to try them all. Nothing here is
 // trusted.
 import ./booking { Draft }
-import ./chart { series_cost }
-import ./code { date_cost }
 import ./dates { Dates, Day, date_of }
 import ./field { Width }
 import ./layout { Layout }
 import ./periods { days_of, intervals_that_span }
+import ./price { date_cost, room_in, series_cost }
 import ./series { Ordinal, Pattern, Series, Slot, Unit, slots_of, weekday_of }
 
 // Some of the weekdays, with a bit for each.
@@ -29,7 +28,7 @@ pub fn kept_whole(dates: Dates, width: Width) -> Layout? {
   var plans: List<List<Weekdays>> = [[]]
   for weekdays in 1..=whole_week {
     choices = parts_of(weekdays)
-      .filter(part => wordings[part].cost <= width + 1)
+      .filter(part => wordings[part].cost <= room_in(width))
       .map(part => copy plans[weekdays - part] + [part])
     plans.push(try choices.min_by(plan => (plan.size, plan.sum(part => wordings[part].cost))))
   }
@@ -54,7 +53,7 @@ fn shortest_wordings(dates: Dates, width: Width) -> List<Wording> {
     days = days_on(weekdays, dates)
     var choices: List<Wording> = [Wording { series: [], cost: date_cost * days.size }]
     if not too_long.any(part => part & weekdays == part) and one_series(days) is some(whole) {
-      if whole.cost <= width + 1 { choices.push(whole) } else { too_long.push(weekdays) }
+      if whole.cost <= room_in(width) { choices.push(whole) } else { too_long.push(weekdays) }
     }
 
     for part in parts_of(weekdays).filter(part => part != weekdays) {
