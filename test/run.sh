@@ -23,6 +23,13 @@ for command in write compare; do
   grep -q -e '--spare N  leave N characters' out
 done
 
+# This is README.md's example of calling off a meeting.
+printf '2027-%s\n' 01-04 01-11 01-18 02-01 02-08 02-15 02-22 > dates
+"$PROGRAM" write --width 30 --spare 9 dates > out
+printf '%s\n' 20270104-20270118Wm 20270201-20270222Wm | cmp - out
+echo '20270201-20270222Wm!20270215' | "$PROGRAM" expand > out
+printf '2027-%s\n' 02-01 02-08 02-22 | cmp - out
+
 # A code that couldn't be written isn't reported as a success.
 if [ -w /dev/full ]; then
   status=0
