@@ -1,7 +1,9 @@
 // Builds the dates and the series that other tests use.
+import ./booking
 import ./code { Sharing }
 import ./dates { Dates, Day, parse_day }
 import ./field { Capacity, Width }
+import ./layout { Layout }
 import ./old_module { OldModule }
 import ./periods { Period }
 import ./series { Pattern, Series, Slot, Unit }
@@ -141,4 +143,21 @@ pub type NarrowWidth = Int where 8 <= it <= 120
 pub fn capacity_for(usable: Width, sharing: Sharing) -> Capacity {
   spare = if sharing is :forbidden { 1 } else { 0 }
   Capacity { width: usable + spare, spare }
+}
+
+// Checks that a layout drafts each date once, and that its codes are no more, and no longer, than
+// it priced them. But if it has more fields than the old writer needs, the codes have to be plain
+// lists.
+pub fn expect_as_priced(layout: Layout, dates: Dates, usable: Width, sharing: Sharing) {
+  expect layout.drafts.flat_map(draft => copy draft.days).sorted() == dates.days
+
+  bookings = booking.split(dates, capacity_for(usable, sharing), layout.drafts)
+  codes = bookings.map(each => each.code.text)
+  listed = dates.list()
+  old_fields = listed.chunks((usable + 1) / ",YYYYMMDD".size).list()
+  if layout.drafts.size > old_fields.size {
+    expect codes == old_fields.map(field => OldModule.write(field))
+  } else {
+    expect codes.size <= layout.drafts.size and codes.sum(code => code.size + 1) <= layout.cost
+  }
 }

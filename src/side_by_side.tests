@@ -1,6 +1,8 @@
 import random
 import ./booking
-import ./samples { Era, NarrowWidth, Offset, Sketch, capacity_for, dates_in, disturbed }
+import ./samples {
+  Era, NarrowWidth, Offset, Sketch, capacity_for, dates_in, disturbed, expect_as_priced,
+}
 import ./series { Weekday, day_spelling }
 import ./writing { split_up }
 
@@ -39,11 +41,14 @@ test "the codes are no more, and no longer, than they were priced" (
 ) {
   dates = Dates.of(disturbed(era, sketches.map(sketch => sketch.series(era)), [], dropped))
   layout = kept_whole(dates, width) else return
-  expect layout.drafts.flat_map(draft => copy draft.days).sorted() == dates.days
+  expect_as_priced(layout, dates, width, :forbidden)
+}
 
-  texts =
-    booking.split(dates, capacity_for(width, :forbidden), layout.drafts).map(each => each.code.text)
-  expect texts.size <= layout.drafts.size and texts.sum(text => text.size + 1) <= layout.cost
+test "whole weekdays that take more fields than the old writer's give way to its lists" {
+  dates = dates_in("20270131-20270430M@L,20270916-20271008D2")
+  layout = kept_whole(dates, 35) else panic("each weekday fits a field")
+  expect layout.drafts.size == 5
+  expect_as_priced(layout, dates, 35, :forbidden)
 }
 
 // The tests from here on run the whole writer.
